@@ -1,0 +1,98 @@
+// Tells the characters that draw track from those that spell words.
+import unicode
+import ./grid { Grid, Heading, Position }
+import ./pieces { Arms, four_ways, level, upright }
+
+// In a drawing of box-drawing characters, `-`, `+`, `|`, `.` and `'` are free for use in words.
+pub type Style = ascii | box_drawing
+
+// A cell of track as it's drawn, before it's joined to its neighbors.
+pub type Glyph =
+  | line(Arms)  // another line may cross it, or an arrow join it
+  | arrow(Heading)
+  | corner(Heading, Heading)  // it may be set into a line
+  | joint(Arms)               // it has whichever of these arms meet some track
+  | fixed(Arms)
+
+pub fn Glyph.reaches(self, side: Heading) -> Bool {
+  match self {
+    :line(arms) | :joint(arms) | :fixed(arms) => arms.has(side)
+    :arrow(heading) => heading.is_level() == side.is_level()
+    :corner(one, other) => side == one or side == other
+  }
+}
+
+// These characters are track wherever they stand.
+pub table drawn_glyph(char: Char) -> Glyph? {
+  '─'               => :line(level)
+  '│'               => :line(upright)
+  '┌' or '╭'        => :corner(:east, :south)
+  '┐' or '╮'        => :corner(:west, :south)
+  '└' or '╰'        => :corner(:east, :north)
+  '┘' or '╯'        => :corner(:west, :north)
+  '┬'               => :fixed(Arms { ..level, south: true })
+  '┴'               => :fixed(Arms { ..level, north: true })
+  '├'               => :fixed(Arms { ..upright, east: true })
+  '┤'               => :fixed(Arms { ..upright, west: true })
+  '┼'               => :fixed(four_ways)
+  '►' or '▶' or '→' => :arrow(:east)
+  '◄' or '◀' or '←' => :arrow(:west)
+  '▲' or '↑'        => :arrow(:north)
+  '▼' or '↓'        => :arrow(:south)
+  else              => none
+}
+
+// Returns none for a blank, and for a character of a word.
+pub fn glyph_at(grid: Grid, style: Style, at: Position) -> Glyph? {
+  if drawn_glyph(grid.char(at)) is some(glyph) { return glyph }
+  if ascii_arrow(grid, at) is some(heading) { return :arrow(heading) }
+  if style is :box_drawing { return none }
+
+  match grid.char(at) {
+    '-' if not is_hyphen(grid, at) => :line(level)
+    '|' => :line(upright)
+    '+' => :joint(four_ways)
+    '.' if is_ascii_corner(grid, at, :south) => :joint(Arms { ..level, south: true })
+    '\'' if is_ascii_corner(grid, at, :north) => :joint(Arms { ..level, north: true })
+    else => none
+  }
+}
+
+fn ascii_arrow(grid: Grid, at: Position) -> Heading? {
+  sides = [grid.beside(at, :west), grid.beside(at, :east)]
+  is_operator = sides.any(char => char is '<' | '=' | '>')
+  stands_alone = sides.all(char => char is ' ' | '|' | '│')
+  match grid.char(at) {
+    '>' if not is_operator => :east
+    '<' if not is_operator => :west
+    'v' | 'V' if stands_alone and may_reach(grid.beside(at, :north), :south) => :south
+    '^' if stands_alone and may_reach(grid.beside(at, :south), :north) => :north
+    else => none
+  }
+}
+
+// Whether the character can have an arm on this side, which is north or south.
+fn may_reach(char: Char, side: Heading) -> Bool {
+  match char {
+    '|' | '+' => true
+    '.' => side is :south
+    '\'' => side is :north
+    else => drawn_glyph(char) is some(glyph) and glyph.reaches(side)
+  }
+}
+
+fn is_ascii_corner(grid: Grid, at: Position, toward: Heading) -> Bool {
+  next = at.step(toward)
+  [grid.beside(at, :west), grid.beside(at, :east)].any(char => char is '-' | '<' | '>')
+    and (may_reach(grid.char(next), toward.opposite())
+      or ascii_arrow(grid, next) is some(:north | :south))
+}
+
+// As in `table-name`.
+fn is_hyphen(grid: Grid, at: Position) -> Bool {
+  is_name_char(grid.beside(at, :west)) and is_name_char(grid.beside(at, :east))
+}
+
+pub fn is_name_char(char: Char) -> Bool {
+  unicode.is_letter(char) or char.is_digit() or char == '_'
+}

@@ -1,8 +1,12 @@
 // The words of an example, and the symbols on a track that they're matched with.
 import unicode
 
-// These are words of their own even with no space around them, on a track or in an example.
-pub fn is_punctuation(char: Char) -> Bool { char is ',' | ';' | '(' | ')' | '=' }
+// Punctuation is a word of its own even with no space around it, on a track or in an example. The
+// `=` of a comparison, such as `<=` or `==`, isn't punctuation.
+pub fn is_punctuation(before: Char, char: Char, after: Char) -> Bool {
+  is_comparison = before is '<' | '>' | '!' | '=' or after == '='
+  char is ',' | ';' | '(' | ')' or (char == '=' and not is_comparison)
+}
 
 pub data Word { text: Text, is_punctuation: Bool = false }
 
@@ -38,10 +42,12 @@ pub data OpenQuote {}
 // Splits an example at spaces and punctuation, except between double quotes.
 pub fn split(example: Str) -> List<Word> {
   var found = List<Word>(), current: Text? = none, is_quoted = false
-  for char in example.chars {
-    if not is_quoted and (char.is_space() or is_punctuation(char)) {
+  chars = example.char_list()
+  for at, char in chars {
+    stands_alone = is_punctuation(chars.get(at - 1) else ' ', char, chars.get(at + 1) else ' ')
+    if not is_quoted and (char.is_space() or stands_alone) {
       if current.take() is some(text) { found.push(Word { text }) }
-      if is_punctuation(char) { found.push(Word { text: "{char}", is_punctuation: true }) }
+      if stands_alone { found.push(Word { text: "{char}", is_punctuation: true }) }
     } else {
       var text = current.take() else ""
       if char == '"' { is_quoted = not is_quoted } else { text.push_char(char) }

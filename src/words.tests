@@ -4,6 +4,7 @@ test "an example is split at spaces and punctuation" {
   expect texts("  ").is_empty()
   expect texts("cp -r\ta.txt\u{a0}b/") == ["cp", "-r", "a.txt", "b/"]
   expect texts("f(a,b=1);") == ["f", "(", "a", ",", "b", "=", "1", ")", ";"]
+  expect texts("a >= b == c") == ["a", ">=", "b", "==", "c"]
 }
 
 test "quotes keep a word whole" {

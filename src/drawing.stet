@@ -1,0 +1,161 @@
+// Reads a paragraph of the manual as cells of track, and the labels that stand on them.
+import ./glyphs { Glyph, Style, glyph_at }
+import ./grid { Grid, Heading, Position }
+import ./markers { Marker }
+import ./pieces { level }
+import ./problem { Problem }
+import ./words { Symbol }
+
+// A symbol as it's drawn, from its leftmost cell.
+pub data Label { symbol: Symbol, at: Position, width: Int }
+
+// Track runs through the labels and the markers, so their cells have glyphs too.
+pub data Drawing { glyphs: Map<Position, Glyph>, labels: List<Label>, start: Marker, end: Marker }
+
+pub fn Drawing.last_cell(self) -> Position { @end.at.right(@end.width - 1) }
+
+pub fn scan(grid: Grid) -> Drawing {
+  start = only_marker(grid, "start, such as >>", row => markers.start_of(grid, row))
+  end = only_marker(grid, "end, such as ><", row => markers.end_of(grid, row))
+  var drawing = Drawing { glyphs: Map(), labels: [], start, end }
+  for row in grid.top..grid.bottom() {
+    var column = 0
+    while column < grid.row(row).size { column += drawing.scan_at(grid, Position { row, column }) }
+  }
+
+  for label in drawing.labels { erase_frame(edit drawing.glyphs, label) }
+
+  drawing
+}
+
+fn only_marker(grid: Grid, what: Str, find: fn(Int) -> Marker?) -> Marker {
+  var found: Marker? = none
+  for row in grid.top..grid.bottom() {
+    marker = find(row) else continue
+    if found is not none {
+      fail Problem { at: marker.at, message: "a drawing can have only one {what}" }
+    }
+
+    found = marker
+  }
+
+  top = Position { row: grid.top, column: 0 }
+  found else fail Problem { at: top, message: "this drawing has no {what}" }
+}
+
+// Adds whatever begins at this cell, and returns its width.
+fn Drawing.scan_at(edit self, grid: Grid, at: Position) -> Int {
+  for marker in [@start, @end] {
+    if at == marker.at { return @lay(:arrow(:east), at, marker.width) }
+  }
+
+  style = @start.style
+  label = enclosed_label(grid, style, at) else bare_word(grid, style, at)
+  if label is some(found) {
+    @labels.push(found)
+    return @lay(:fixed(level), at, found.width)
+  }
+
+  if glyph_at(grid, style, at) is some(glyph) { return @lay(glyph, at, 1) }
+
+  if is_padding(grid, style, at) { @lay(:fixed(level), at, 1) } else { 1 }
+}
+
+fn Drawing.lay(edit self, glyph: Glyph, from: Position, width: Int) -> Int {
+  for offset in 0..width { @glyphs[from.right(offset)] = glyph }
+  width
+}
+
+fn is_text(grid: Grid, style: Style, at: Position) -> Bool {
+  grid.char(at) != ' ' and glyph_at(grid, style, at) is none
+}
+
+// One space beside a word doesn't break the track.
+fn is_padding(grid: Grid, style: Style, blank: Position) -> Bool {
+  sides = [blank.step(:west), blank.step(:east)]
+  sides.all(side => grid.char(side) != ' ') and sides.any(side => is_text(grid, style, side))
+}
+
+fn bare_word(grid: Grid, style: Style, at: Position) -> Label? {
+  if not is_text(grid, style, at) { return none }
+
+  var width = 1
+  if not words.is_punctuation(' ', grid.char(at), grid.beside(at, :east)) {
+    while continues_word(grid, style, at.right(width)) { width += 1 }
+  }
+
+  Label { symbol: :literal(grid.text(at, width)), at, width }
+}
+
+fn continues_word(grid: Grid, style: Style, at: Position) -> Bool {
+  is_text(grid, style, at)
+    and not words.is_punctuation(grid.beside(at, :west), grid.char(at), grid.beside(at, :east))
+    and enclosed_label(grid, style, at) is none
+}
+
+// A quoted word, a placeholder or a box.
+fn enclosed_label(grid: Grid, style: Style, at: Position) -> Label? {
+  closer = try closer_of(grid.char(at))
+  var width = 2
+  while grid.char(at.right(width - 1)) != closer {
+    inner = at.right(width - 1)
+    is_past_end = inner.column >= grid.row(at.row).size
+    if closer == '"' {
+      if is_past_end { fail Problem { at, message: "this quote is never closed" } }
+    } else if is_past_end
+        or closer_of(grid.char(inner)) is not none
+        or glyph_at(grid, style, inner) is not none {
+      return none
+    }
+
+    width += 1
+  }
+
+  text = grid.text(at.right(1), width - 2)
+  if closer == '"' { return Label { symbol: :literal(text), at, width } }
+  if not text.chars.any(char => glyphs.is_name_char(char)) { return none }
+
+  symbol: Symbol = if closer == '>' {
+    :placeholder(text)
+  } else {
+    :reference(words.diagram_name(text))
+  }
+
+  Label { symbol, at, width }
+}
+
+table closer_of(opener: Char) -> Char? {
+  '"'  => '"'
+  '<'  => '>'
+  '['  => ']'
+  '|'  => '|'
+  '│'  => '│'
+  '┤'  => '├'
+  else => none
+}
+
+// A box may have a top and a bottom, which aren't track.
+fn erase_frame(edit cells: Map<Position, Glyph>, label: Label) {
+  if label.symbol is not :reference(_) { return }
+  if not has_edge(cells, label, :north) or not has_edge(cells, label, :south) { return }
+
+  for offset in 0..label.width {
+    cells.swap_remove(label.at.right(offset).step(:north))
+    cells.swap_remove(label.at.right(offset).step(:south))
+  }
+}
+
+fn has_edge(cells: Map<Position, Glyph>, box: Label, side: Heading) -> Bool {
+  for offset in 0..box.width {
+    glyph = cells.get(box.at.right(offset).step(side)) else return false
+    fits = if 0 < offset < box.width - 1 {
+      glyph == :line(level)
+    } else {
+      glyph is :corner(_, _) | :joint(_) and glyph.reaches(side.opposite())
+    }
+
+    if not fits { return false }
+  }
+
+  true
+}

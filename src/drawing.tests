@@ -1,0 +1,32 @@
+fn symbols(picture: [Str]) -> Text {
+  drawing = scan(Grid(0, picture)) catch e { return e.describe() }
+  drawing.labels.map(label => label.symbol.spelling()).join(" ")
+}
+
+test "words, placeholders and boxes are read" {
+  expect symbols([`>>-DROP--table-name--"--all"--<a file>--| x y |--[z]-><`])
+    == `"DROP" "table-name" "--all" <a file> x-y z`
+  expect symbols(["►►── ORDER BY ──--color=<when>──f(<x>,)──>=──┤ x ├──│y│──日本──►◄"])
+    == `"ORDER" "BY" "--color" "=" <when> "f" "(" <x> "," ")" ">=" x y "日本"`
+}
+
+test "brackets and arrows with track between them enclose nothing" {
+  expect symbols([">>──[──a──]──<b──c>──><"]) == `"[" "a" "]" "b" "c"`
+}
+
+test "a box's frame isn't track" {
+  picture = each(
+    ["   ┌───┐", ">>─┤ x ├─><", "   └───┘"],
+    ["   +---+", ">>-| x |-><", "   +---+"],
+    ["   .---.", ">>-| x |-><", "   '---'"],
+  )
+  expect symbols(picture) == "x"
+  expect scan(Grid(0, picture)).glyphs.all((at, _) => at.row == 1)
+}
+
+test "a drawing needs one start, one end and closed quotes" {
+  expect symbols(["--a--><"]) == "1:1: this drawing has no start, such as >>"
+  expect symbols([">>--a--"]) == "1:1: this drawing has no end, such as ><"
+  expect symbols([">>-a-><", ">>-b-><"]) == "2:1: a drawing can have only one start, such as >>"
+  expect symbols([`>>-"a-><`]) == "1:4: this quote is never closed"
+}

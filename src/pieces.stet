@@ -30,6 +30,11 @@ pub type Shape =
 // No path runs against a piece's `flow`.
 pub data Piece { arms: Arms, shape: Shape = :junction, flow: Heading? = none }
 
+// Whether tracks part or merge here.
+pub fn Piece.is_junction(self) -> Bool {
+  @shape != :crossing and Heading.all.count(side => @arms.has(side)) > 2
+}
+
 // Whether a path that comes in with one heading may go out with the other.
 pub fn Piece.allows(self, entering: Heading, leaving: Heading) -> Bool {
   behind = entering.opposite()

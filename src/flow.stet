@@ -1,0 +1,140 @@
+// Decides which way each run goes. A run is an unbroken length of level track.
+//
+// A branch and a return loop can have the same shape, so this is what keeps a path from coming to
+// the end of one branch and backing into another.
+import ./drawing { Drawing }
+import ./glyphs { Glyph }
+import ./grid { Heading, Position }
+import ./pieces { Pieces, four_ways, upright }
+import ./problem { Problem }
+
+// Gives a flow to every run that a path could get to.
+pub fn direct(edit track: Pieces, drawn: Drawing) {
+  forks = track.keys().filter(at => drawn.glyphs[at] is not :line(_) and looks_like_fork(track, at))
+  for at in forks { track[at].shape = :junction }
+
+  spread(edit track)
+
+  // If a branch runs the other way, it's really one track that crosses the line and turns back.
+  for at in forks {
+    if branches(track, at).any(branch => track[branch].flow != track[at].flow) {
+      track[at].shape = :crossing
+    }
+  }
+
+  refuse_stacked_pluses(track, drawn)
+}
+
+// Whether this is a crossing whose upright has only branches on it, all to the same side.
+fn looks_like_fork(track: Pieces, at: Position) -> Bool {
+  if track[at].shape != :crossing { return false }
+
+  others = branches(track, at)
+  others.all(other => not track[other].arms.west) or others.all(other => not track[other].arms.east)
+}
+
+// The other cells at which level track meets this cell's upright.
+fn branches(track: Pieces, at: Position) -> List<Position> {
+  (beyond(track, at, :north) + beyond(track, at, :south)).filter(
+    cell => track[cell].arms != upright
+  )
+}
+
+// The cells that lie straight ahead, as far as the track goes.
+fn beyond(track: Pieces, from: Position, heading: Heading) -> List<Position> {
+  var cells = List<Position>(), at = from
+  while track[at].arms.has(heading) and track.has(at.step(heading)) {
+    at = at.step(heading)
+    cells.push(at)
+  }
+
+  cells
+}
+
+// These may be two crossings, or two junctions that merely touch.
+fn refuse_stacked_pluses(track: Pieces, drawn: Drawing) {
+  for at, piece in track {
+    is_stacked = [at, at.step(:south)].all(cell => drawn.glyphs.get(cell) == Glyph.joint(four_ways))
+    if is_stacked and piece.shape is :crossing {
+      fail Problem {
+        at,
+        message: "can't tell if this + joins the one below. Put a row between them",
+      }
+    }
+  }
+}
+
+// A cell of a run, and a way for that run to go.
+data Entry { at: Position, heading: Heading }
+
+// A run follows its arrows. Without any, it keeps the heading of the run that it branches from.
+// Only the runs that are left over after that are entered by a U-turn.
+fn spread(edit track: Pieces) {
+  var unexplored = Deque<Entry>()
+  for arrow in arrows(track) {
+    // The first arrow of a run directs all of it, so the others can be skipped.
+    if track.get(arrow.at.step(:west)) is some(before) and before.flow is not none { continue }
+    direct_run(edit track, edit unexplored, arrow)
+  }
+
+  while not unexplored.is_empty() {
+    var u_turns = List<Entry>()
+    while unexplored.pop_front() is some(from) {
+      for turning in turnings(track, from, :north) + turnings(track, from, :south) {
+        if turning.entry.heading != from.heading and not turning.is_only_way {
+          u_turns.push(turning.entry)
+        } else if track[turning.entry.at].flow is none {
+          direct_run(edit track, edit unexplored, turning.entry)
+        }
+      }
+    }
+
+    for entry in u_turns {
+      if track[entry.at].flow is none { direct_run(edit track, edit unexplored, entry) }
+    }
+  }
+}
+
+// The level arrows, in reading order. They include the start and the end.
+fn arrows(track: Pieces) -> List<Entry> {
+  track
+    .filter_map((at, piece) => piece.flow.map(heading => Entry { at, heading }))
+    .filter(entry => entry.heading.is_level())
+}
+
+// Runs to the east are explored first, so a run that could go either way goes east.
+fn direct_run(edit track: Pieces, edit unexplored: Deque<Entry>, entry: Entry) {
+  heading = entry.heading
+  for at in beyond(track, entry.at, :west) + [entry.at] + beyond(track, entry.at, :east) {
+    if track[at].flow == heading.opposite() {
+      fail Problem { at, message: "the arrows on this track point both ways" }
+    }
+
+    track[at].flow = heading
+    cell = Entry { at, heading }
+    if heading is :east { unexplored.push_front(cell) } else { unexplored.push_back(cell) }
+  }
+}
+
+// A way onto the end of another run. It's the only way if the track bends there with no junction.
+data Turning { entry: Entry, is_only_way: Bool }
+
+fn turnings(track: Pieces, from: Entry, along: Heading) -> List<Turning> {
+  if not track[from.at].allows(from.heading, along) { return [] }
+
+  var found = List<Turning>(), is_only_way = not track[from.at].is_junction()
+  for at in beyond(track, from.at, along) {
+    piece = track[at]
+    if piece.flow == along.opposite() { break }
+
+    is_only_way = is_only_way and not piece.is_junction()
+    for heading in [Heading.east, Heading.west] {
+      is_end_of_run = not piece.arms.has(heading.opposite())
+      if piece.flow is none and is_end_of_run and piece.allows(along, heading) {
+        found.push(Turning { entry: Entry { at, heading }, is_only_way })
+      }
+    }
+  }
+
+  found
+}

@@ -1,0 +1,136 @@
+// Reads a manual's diagrams and examples, and notes what's wrong with the diagrams.
+import ./blocks
+import ./drawing
+import ./grid { Grid, Position }
+import ./markers
+import ./problem { Problem }
+import ./route { Route }
+
+// A diagram that couldn't be read has an empty route.
+pub data Diagram { drawings: List<Grid>, route: Route }
+
+pub fn Diagram.is_broken(self) -> Bool { @route.is_empty() }
+
+// One that's given on the command line has no row.
+pub data Example { row: Int?, diagram: Text?, text: Text }
+
+pub data Manual { diagrams: Map<Text, Diagram>, examples: List<Example>, problems: List<Problem> }
+
+pub fn parse(text: Str) -> Manual {
+  // Every box that names no diagram is reported.
+  claim every _, diagram in result.diagrams {
+    are_reported(diagram.route, result.diagrams, result.problems)
+  }
+
+  var manual = gather(text)
+  for _, edit diagram in manual.diagrams {
+    diagram.route = route_through(diagram.drawings) catch problem {
+      manual.problems.push(problem)
+      continue
+    }
+  }
+
+  manual.problems += missing_references(manual.diagrams)
+  manual
+}
+
+// Finds the examples, and each diagram's drawings.
+fn gather(text: Str) -> Manual {
+  var manual = Manual { diagrams: Map(), examples: [], problems: [] }
+  var heading: Text? = none, current: Text? = none
+  for block in blocks.split(text) {
+    name_above = heading.take()
+    match block {
+      :heading(name) => heading = name
+      :example(row, of, example) =>
+        manual.examples.push(Example { row, diagram: of else current, text: example })
+      :drawing(grid) => if current is some(name) and is_continuation(grid) {
+        manual.diagrams[name].drawings.push(grid)
+      } else {
+        current = manual.begin_diagram(name_above, grid)
+      }
+      :prose => {}
+    }
+  }
+
+  manual
+}
+
+fn is_continuation(grid: Grid) -> Bool {
+  any row in grid.top..grid.bottom() { markers.start_of(grid, row)?.carries_on == true }
+}
+
+// Returns the name, if it can be used.
+fn Manual.begin_diagram(edit self, heading: Text?, grid: Grid) -> Text? {
+  at = Position { row: grid.top, column: 0 }
+  name = heading else {
+    @problems.push(Problem {
+      at,
+      message: "this diagram has no name. Put a line such as \"copy:\" above it",
+    })
+
+    return none
+  }
+
+  if @diagrams.has(name) {
+    @problems.push(Problem { at, message: "there's already a diagram named {name}" })
+    return none
+  }
+
+  @diagrams[name] = Diagram { drawings: [grid], route: [] }
+  name
+}
+
+fn route_through(drawings: [Grid]) -> Route {
+  var whole: Route = []
+  for index, grid in drawings {
+    drawn = drawing.scan(grid)
+    if index == 0 and drawn.start.carries_on {
+      fail Problem { at: drawn.start.at, message: "there's no track for this to carry on from" }
+    }
+
+    is_last = index == drawings.size - 1
+    if drawn.end.carries_on and is_last {
+      fail Problem { at: drawn.end.at, message: "no drawing carries on from here" }
+    }
+
+    if not drawn.end.carries_on and not is_last {
+      fail Problem {
+        at: drawn.end.at,
+        message: "the track ends here, but the next drawing carries on",
+      }
+    }
+
+    route.extend(edit whole, route.follow(drawn))
+  }
+
+  whole
+}
+
+spec fn are_reported(route: Route, diagrams: Map<Text, Diagram>, problems: [Problem]) -> Bool {
+  every stretch in route {
+    if stretch.label is some(label) and label.symbol is :reference(name) {
+      diagrams.has(name) or any problem in problems { problem.at == label.at }
+    }
+  }
+}
+
+fn missing_references(diagrams: Map<Text, Diagram>) -> List<Problem> {
+  claim every _, diagram in diagrams { are_reported(diagram.route, diagrams, result) }
+
+  var problems = List<Problem>()
+  for _, diagram in diagrams { problems += missing_from(diagram.route, diagrams) }
+  problems
+}
+
+fn missing_from(route: Route, diagrams: Map<Text, Diagram>) -> List<Problem> {
+  claim are_reported(route, diagrams, result)
+
+  route.filter_map(stretch => {
+    label = try stretch.label
+    :reference(name) = label.symbol else return none
+    if diagrams.has(name) { return none }
+
+    Problem { at: label.at, message: "there's no diagram named {name}" }
+  })
+}

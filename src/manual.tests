@@ -1,0 +1,59 @@
+fn problems(text: Str) -> List<Text> { parse(text).problems.map(problem => problem.describe()) }
+
+test "diagrams and examples are found among prose" {
+  manual = parse("""
+    Example: too early
+    # Copying
+    copy file:
+
+    ```text
+    >>-COPY-->
+
+    >--[source]-><
+    ```
+    For instance:
+    example: COPY a:b
+    source:
+      |--<name>--|
+    Example of copy file: COPY b
+    """)
+  expect manual.diagrams.keys() == ["copy-file", "source"]
+  expect manual.diagrams["copy-file"].drawings.size == 2
+  expect manual.problems.is_empty()
+  expect manual.examples == [
+    Example { row: 0, diagram: none, text: "too early" },
+    Example { row: 10, diagram: "copy-file", text: "COPY a:b" },
+    Example { row: 13, diagram: "copy-file", text: "COPY b" },
+  ]
+}
+
+test "each reference to a missing diagram is reported" {
+  expect problems("a:\n>>-[b]-[a]-[c]-[b]-><") == [
+    "2:4: there's no diagram named b",
+    "2:12: there's no diagram named c",
+    "2:16: there's no diagram named b",
+  ]
+}
+
+test "a broken diagram is reported once, and the others are still read" {
+  text = "\u{feff}a:\r\n>>-[b]-><\r\nb:\r\n>>- -><\r\n"
+  expect problems(text) == ["4:3: no track joins this on its right"]
+  expect not parse(text).diagrams["a"].is_broken() and parse(text).diagrams["b"].is_broken()
+}
+
+test "a diagram needs a name of its own" {
+  expect problems("a:\nprose\n\n>>-><")
+    == [`4:1: this diagram has no name. Put a line such as "copy:" above it`]
+  expect problems("a:\n>>-><\na:\n>>-><") == ["4:1: there's already a diagram named a"]
+}
+
+test "the example of a nameless diagram isn't given to the one before" {
+  expect parse("a:\n>>-><\n\n>>-b-><\nexample: b").examples[0].diagram is none
+}
+
+test "the drawings of a long diagram have to join up" {
+  expect problems("a:\n>--><") == ["2:1: there's no track for this to carry on from"]
+  expect problems("a:\n>>-->") == ["2:5: no drawing carries on from here"]
+  expect problems("a:\n>>-><\n\n>--><")
+    == ["2:4: the track ends here, but the next drawing carries on"]
+}

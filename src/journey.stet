@@ -1,0 +1,166 @@
+// Traces an example through a manual's diagrams: the track that it takes, and where it stops.
+import ./chart { Chart }
+import ./grid { Position }
+import ./manual { Diagram }
+import ./network { Action, Network, Node }
+import ./pieces { Pose }
+import ./route { Stretch }
+import ./words { Word }
+
+// All the usable diagrams. Each node of the network stands for the place with the same index.
+pub type Railway { network: Network, places: List<Place>, starts: Map<Text, Size> }
+
+data Place { diagram: Size, stretch: Stretch }
+
+pub fn Railway.new(diagrams: Map<Text, Diagram>) -> Railway {
+  var places = List<Place>(), starts = Map<Text, Size>()
+  for index in 0..diagrams.size {
+    diagram = diagrams.value_at(index)
+    if not diagram.is_broken() { starts[diagrams.key_at(index)] = places.size }
+    for stretch in diagram.route { places.push(Place { diagram: index, stretch }) }
+  }
+
+  nodes = places.map(place => {
+    start = starts[diagrams.key_at(place.diagram)]
+    Node {
+      action: action_of(place.stretch, starts),
+      next: place.stretch.next.map(next => Size(start + next)),
+    }
+  })
+
+  Railway { network: Network { nodes }, places, starts }
+}
+
+fn action_of(stretch: Stretch, starts: Map<Text, Size>) -> Action {
+  match stretch.label?.symbol {
+    none => if stretch.next.is_empty() { :finish } else { :pass }
+    some(:reference(name)) => if starts.get(name) is some(start) { :call(start) } else { :blocked }
+    some(symbol) => :consume(symbol)
+  }
+}
+
+// `taken` has the path's poses in each diagram that it visits, by the diagram's index. There's no
+// stop if the example is accepted.
+pub data Journey { taken: Map<Size, Set<Pose>>, stop: Stop? }
+
+// The furthest point that a rejected example reached, and what would have let it go on.
+pub data Stop { at: Position, consumed: Size, expected: List<Text> }
+
+// Returns none if the diagram is missing or broken.
+pub fn Railway.travel(self, diagram: Str, example: [Word]) -> Journey? {
+  start = try @starts.get(diagram)
+  found = chart.search(@network, start, example)
+  if found.accepted_at is some(end) {
+    return Journey { taken: @poses_of(path_to(found.chart, end)), stop: none }
+  }
+
+  consumed = found.chart.map((state, _) => state.consumed).max() else panic("a chart has a start")
+  var path = path_to(found.chart, @last_match(found.chart, consumed))
+  @roll_on(edit path)
+  stop = Stop { at: @end_of(path.tip), consumed, expected: @expected(found.chart, start, consumed) }
+  Journey { taken: @poses_of(path), stop }
+}
+
+// The nodes of a path, the last of them, and the boxes that it's still in, from the outermost. It
+// isn't spelled out in order, since boxes that consume nothing can make it exponentially long.
+data Trail { nodes: Set<Size>, tip: Size, open_boxes: List<Size> }
+
+fn path_to(states: Chart, last: Size) -> Trail {
+  var path = Trail { nodes: Set(), tip: states.key_at(last).node, open_boxes: [] }
+  var is_on_path = List.filled(last + 1, false)
+
+  // This goes back through the unfinished visits. A finished one may be shared, so the box that
+  // first entered it needn't be on this path.
+  var unfinished = last
+  for at in reverse 0..=last {
+    if at != unfinished and not is_on_path[at] { continue }
+    if is_on_path[at] or at == last { path.nodes.add(states.key_at(at).node) }
+
+    match states.value_at(at) {
+      :began => {}
+      :stepped(from) => {
+        is_on_path[from] = true
+        if at == unfinished { unfinished = from }
+      }
+      :returned(box, end) => {
+        is_on_path[box] = true
+        is_on_path[end] = true
+        if at == unfinished { unfinished = box }
+      }
+      :entered(box) => if at == unfinished {
+        path.open_boxes.push(states.key_at(box).node)
+        unfinished = box
+      }
+    }
+  }
+
+  path.open_boxes.reverse()
+  path
+}
+
+// The state that matched the last of the words that were consumed, or else the start. A path that
+// took the word as a keyword is likelier to be the one that was meant.
+fn Railway.last_match(self, states: Chart, consumed: Size) -> Size {
+  matches = states.filter_map((state, cause) => {
+    :stepped(from) = cause else return none
+    if state.consumed == consumed and states.key_at(from).consumed < consumed { from } else { none }
+  })
+
+  best =
+    matches.min_by(at => @network.nodes[states.key_at(at).node].action is not :consume(:literal(_)))
+  best else 0
+}
+
+// Carries on as far as the next fork or label.
+fn Railway.roll_on(self, edit path: Trail) {
+  loop {
+    path.tip = match @network.nodes[path.tip].next {
+      [] => path.open_boxes.pop() else return
+      [only] if @places[only].stretch.label is none => only
+      else => return
+    }
+
+    path.nodes.add(path.tip)
+  }
+}
+
+// The last cell of a node's stretch, or the one after if that's part of its label.
+fn Railway.end_of(self, node: Size) -> Position {
+  stretch = @places[node].stretch
+  last = stretch.last_pose()
+  if stretch.label?.width == stretch.poses.size { last.at.step(last.heading) } else { last.at }
+}
+
+fn Railway.poses_of(self, path: Trail) -> Map<Size, Set<Pose>> {
+  var taken = Map<Size, Set<Pose>>()
+  for node in path.nodes {
+    place = @places[node]
+    taken.get_or_insert(place.diagram, Set()).extend(place.stretch.poses)
+  }
+
+  for node in path.open_boxes {
+    place = @places[node]
+    box = place.stretch.label else panic("a box is a label")
+    taken.get_or_insert(place.diagram, Set()).extend(place.stretch.poses[..box.width])
+  }
+
+  taken
+}
+
+fn Railway.expected(self, states: Chart, start: Size, consumed: Size) -> List<Text> {
+  var symbols = Set<Text>(), could_end = false
+  furthest = states.filter_map((state, _) => if state.consumed == consumed { state } else { none })
+  for state in furthest.sorted_by(state => state.node) {
+    could_end = could_end or state.is_complete(@network, start)
+    label = @places[state.node].stretch.label else continue
+    match @network.nodes[state.node].action {
+      :consume(symbol) => symbols.add(symbol.spelling())
+      :blocked => symbols.add("{label.symbol.spelling()} (which is missing or broken)")
+      :pass | :call(_) | :finish => {}
+    }
+  }
+
+  if could_end { symbols.add("the end") }
+
+  symbols.into_list()
+}

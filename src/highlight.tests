@@ -1,0 +1,50 @@
+import ./journey { Railway }
+import ./words
+
+fn traced(picture: Str, example: Str, has_color: Bool = false) -> Text {
+  diagrams = manual.parse("x:\n{picture}").diagrams
+  journey = Railway(diagrams).travel("x", words.split(example)) else panic("the diagram is broken")
+  draw(diagrams["x"], journey.taken[0], journey.stop?.at, has_color).join("\n")
+}
+
+test "the track that's taken is heavy, and a track that it crosses isn't" {
+  picture = """
+    >>─┬─a─╮ ╭─d─┬─><
+       ╰─b─┼─╯   │
+           ╰──c──╯
+    """
+  expect traced(picture, "a c") == """
+    >>━┯━a━┓ ╭─d─┲━><
+       ╰─b─╂─╯   ┃
+           ┗━━c━━┛
+    """
+  expect traced(picture, "b c") == """
+    >>━┱─a─╮ ┏✗d─┬─><
+       ┗━b━┿━┛   │
+           ╰──c──╯
+    """
+}
+
+test "ASCII stays ASCII, and words are left alone" {
+  picture = """
+    >>-+-a---+-->
+       '-b-c-'
+
+    >--d-><
+    """
+  expect traced(picture, "b-c") == """
+    >>=#-a---#==>
+       #=b-c=#
+
+    >=Xd-><
+    """
+}
+
+test "color tells an accepted path from a rejected one" {
+  expect traced(">>-a-><", "a", has_color: true) == "\u{1b}[1;32m>>=a=><\u{1b}[0m"
+  expect traced(">>-a-><", "b", has_color: true) == "\u{1b}[1;33m>>\u{1b}[1;31mX\u{1b}[0ma-><"
+}
+
+test "a manual's control characters don't reach the terminal" {
+  expect traced(">>-a\u{1b}-><", "") == ">>Xa\u{fffd}-><"
+}

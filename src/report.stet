@@ -1,0 +1,89 @@
+// The text that the command prints.
+import printf
+import ./grammar
+import ./highlight
+import ./journey { Railway, Stop }
+import ./manual { Diagram, Example }
+import ./words { Word }
+
+pub table Verdict | text: Str {
+  accepted        | "accepted"
+  rejected        | "rejected"
+  unchecked       | "not checked"
+}
+
+pub fn rules(diagrams: Map<Text, Diagram>) -> Text {
+  var text = ""
+  for name, diagram in diagrams {
+    if diagram.is_broken() { continue }
+    for rule in grammar.rules_for(name, diagram.route) { text.add(line(rule.spelling())) }
+  }
+
+  text
+}
+
+// An example's verdict, and the paragraph that shows why.
+pub fn check(
+  diagrams: Map<Text, Diagram>,
+  railway: Railway,
+  example: Example,
+  has_color: Bool,
+) -> (Verdict, Text) {
+  name = example.diagram else return unchecked(example, "it has no diagram")
+  given = words.split(example.text) catch _ { return unchecked(example, "a quote is never closed") }
+  if not diagrams.has(name) { return unchecked(example, "there's no diagram named {name}") }
+  journey =
+    railway.travel(name, given) else return unchecked(example, "the diagram {name} is broken")
+
+  verdict: Verdict = if journey.stop is none { :accepted } else { :rejected }
+  var text = title(example, verdict)
+  if journey.stop is some(stop) { text.add(line("  {explain(stop, given)}")) }
+
+  for index in journey.taken.keys().sorted() {
+    text.add(line("  {diagrams.key_at(index)}:"))
+    for row in highlight.draw(
+      diagrams.value_at(index),
+      journey.taken[index],
+      journey.stop?.at,
+      has_color,
+    ) {
+      text.add(if row.is_empty() { "\n" } else { "    {row}\n" })
+    }
+  }
+
+  (verdict, text)
+}
+
+fn unchecked(example: Example, reason: Str) -> (Verdict, Text) {
+  (:unchecked, title(example, :unchecked) + line("  {reason}"))
+}
+
+fn title(example: Example, verdict: Verdict) -> Text {
+  source = if example.row is some(row) { " (line {row + 1})" } else { "" }
+  "\n" + line("{verdict.text}{source}: {example.text.replace("\t", " ")}".trim_end())
+}
+
+fn explain(stop: Stop, given: [Word]) -> Text {
+  place = match given.get(stop.consumed) {
+    some(word) => "stopped at word {stop.consumed + 1}, {words.quoted(word.text)}"
+    none => "ran out of words"
+  }
+
+  match stop.expected {
+    [] => "{place}: no word leads on from here"
+    [only] => "{place}: expected {only}"
+    else => "{place}: expected one of {stop.expected.join(", ")}"
+  }
+}
+
+pub fn summary(verdicts: [Verdict]) -> Text {
+  if verdicts.is_empty() { return "" }
+
+  counts = Verdict.all
+    .filter(kind => verdicts.has(kind))
+    .map(kind => "{verdicts.count(verdict => verdict == kind)} {kind.text}")
+  "\n{verdicts.size.with_noun("example", "examples")}: {counts.join(", ")}\n"
+}
+
+// A manual may be someone else's, so none of its control characters are passed on.
+fn line(text: Str) -> Text { printf.replace_control_chars(text) + "\n" }

@@ -81,9 +81,8 @@ fn arms_taken(path: Set<Pose>, at: Position) -> Arms {
 }
 
 fn heavy(cell: Cell, taken: Arms) -> Text {
-  if cell.char is '-' | '|' | '+' | '.' | '\'' {
-    return if taken.north or taken.south { "#" } else { "=" }
-  }
+  // An = would look better, but it's a common word.
+  if cell.char is '-' | '|' { return "#" }
 
   glyph = glyphs.drawn_glyph(cell.char) else return cell.text
   if glyph is :arrow(_) { return cell.text }

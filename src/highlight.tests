@@ -33,15 +33,15 @@ test "ASCII stays ASCII, and words are left alone" {
     >--d-><
     """
   expect traced(picture, "b-c") == """
-    >>=#-a---#==>
-       #=b-c=#
+    >>#+-a---+##>
+       '#b-c#'
 
-    >=Xd-><
+    >#Xd-><
     """
 }
 
 test "color tells an accepted path from a rejected one" {
-  expect traced(">>-a-><", "a", has_color: true) == "\u{1b}[1;32m>>=a=><\u{1b}[0m"
+  expect traced(">>-a-><", "a", has_color: true) == "\u{1b}[1;32m>>#a#><\u{1b}[0m"
   expect traced(">>-a-><", "b", has_color: true) == "\u{1b}[1;33m>>\u{1b}[1;31mX\u{1b}[0ma-><"
 }
 

@@ -23,9 +23,9 @@ test "the rules are printed, and each example is traced" with scenarios {
 
     accepted (line 4): GO UP
       go:
-        >>=GO==[way]=><
+        >>#GO##[way]#><
       way:
-        >>===UP=====><
+        >>#+#UP###+#><
            '-DOWN-'
 
     1 example: 1 accepted
@@ -41,13 +41,13 @@ test "examples on the command line replace the manual's" with scenarios {
 
     accepted: DOWN
       way:
-        >>=#-UP---#=><
-           #=DOWN=#
+        >>#+-UP---+#><
+           '#DOWN#'
 
     rejected: OUT
       stopped at word 1, "OUT": expected one of "UP", "DOWN"
       way:
-        >>=X-UP---+-><
+        >>#X-UP---+-><
            '-DOWN-'
 
     2 examples: 1 accepted, 1 rejected
@@ -98,7 +98,7 @@ test "an example that can't be checked says why" with scenarios {
 
 test "color can be asked for in a pipe" with scenarios {
   with_tool(() => {
-    expect run_command("in --color on").stdout.contains("\u{1b}[1;32m>>=GO")
+    expect run_command("in --color on").stdout.contains("\u{1b}[1;32m>>#GO")
   })
 }
 

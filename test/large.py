@@ -1,0 +1,56 @@
+#!/usr/bin/env python3
+"""Runs the built program, $PROGRAM, on manuals that are far larger than real ones."""
+import os
+import random
+import subprocess
+import time
+
+
+def check(name, lines, example):
+    manual = "\n".join(["x:", *lines, "example of x: " + example])
+    began = time.monotonic()
+    run = subprocess.run(
+        [os.environ["PROGRAM"], "-"], input=manual.encode(), capture_output=True, timeout=50
+    )
+    assert run.returncode == 0, (name, run.returncode, run.stderr[:500])
+    assert run.stdout.endswith(b"1 example: 1 accepted\n"), name
+    print(f"{name}: {time.monotonic() - began:.1f} s, {len(run.stdout):,} bytes")
+
+
+def nested_loops(depth, separator):
+    lines = [">>" + "─┬" * depth + "──a──" + "┬─" * depth + "><"]
+    for n in range(depth):
+        outer = depth - n - 1
+        lines.append("   " + "│ " * outer + f"╰─<─{separator}─" + "────" * n + "╯" + " │" * outer)
+    return lines
+
+
+def tangle(rungs, ties):
+    rng = random.Random(1)
+    spans = [sorted(rng.sample(range(rungs), 2)) for _ in range(ties)]
+    lines = []
+    for n in range(rungs):
+        left, right = (">>─┬", "┬─><") if n == 0 else ("   ├", "┤") if n < rungs - 1 else ("   ╰", "╯")
+        joints = ["┬" if n == a else "┴" if n == b else "┼" if a < n < b else "─" for a, b in spans]
+        lines.append(left + ("─<" if n % 3 == 2 else "──") + "─a─".join(["", *joints, ""]) + right)
+    return lines
+
+
+check("a long example", nested_loops(1, "─"), "a " * 200_000)
+check("a long track", [">>" + "─a" * 50_000 + "─><"], "a " * 50_000)
+check("many optional words", [">>" + "─┬───┬" * 5000 + "─><", "  " + " ╰─a─╯" * 5000], "a " * 20)
+check(
+    "a tall choice",
+    [">>─┬───────┬─><", *[f"   ├─w{n:04}─┤" for n in range(1000)], "   ╰───────╯"],
+    "w0999",
+)
+check("nested loops", nested_loops(200, ","), "a, a, a")
+check("nested empty loops", [line.replace("a", "─") for line in nested_loops(200, "─")], "")
+check("a tangle", tangle(30, 200), "a " * 201)
+check(
+    "a long chain of boxes",
+    [*[f">>-[d{n}]-><\nd{n}:" for n in range(20_000)], ">>-a-><"],
+    "a",
+)
+check("deep recursion", [">>─┬─(─[x]─)─┬─><", "   ╰─────────╯"], "(" * 50_000 + ")" * 50_000)
+check("ambiguity", [">>─┬─[x]─[x]─┬─><", "   ├─a───────┤", "   ╰─────────╯"], "a " * 300)

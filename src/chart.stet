@@ -1,6 +1,9 @@
 // Finds everywhere that an example can get to in a network. As in Earley's parser, a state records
 // where its diagram was entered and not the whole stack of boxes, and each state is explored once.
 // So empty loops and left recursion need no special care.
+import ./derivation {
+  finishes, follows, is_accepting, is_explored, is_just_past, is_sound, waits_for,
+}
 import ./network { Network }
 import ./words { Word }
 
@@ -20,55 +23,205 @@ fn entrance(start: Size, consumed: Size) -> State {
   State { visit: Visit { start, origin: consumed }, node: start, consumed }
 }
 
-pub fn explore(network: Network, start: Size, example: [Word]) -> Chart {
+fn explore(network: Network, start: Size, example: [Word]) -> Chart {
   require start < network.nodes.size
+  claim is_sound(network, start, example, result)
+  claim is_explored(network, start, example, result, result.size)
 
-  var chart = Map<State, Cause>()
+  var chart = Map<State, Cause>(), meetings = Meetings {}, at: Size = 0
   chart[entrance(start, 0)] = :began
-
-  // For each visit, the explored states that wait for it, and those that finish it.
-  var boxes = Map<Visit, List<Size>>(), ends = Map<Visit, List<Size>>()
-  var at: Size = 0
   while at < chart.size {
-    state = chart.key_at(at)
-    match network.nodes[state.node].action {
-      :pass => advance(edit chart, network, state, state.consumed, :stepped(at))
-      :consume(symbol) => if example.get(state.consumed) is some(word) and symbol.matches(word) {
-        advance(edit chart, network, state, state.consumed + 1, :stepped(at))
-      }
-      :call(inner) => {
-        first = entrance(inner, state.consumed)
-        if not chart.has(first) { chart[first] = :entered(at) }
-        boxes.get_or_insert(first.visit, []).push(at)
-        if ends.get(first.visit) is some(found) {
-          for end in found { resume(edit chart, network, at, end) }
-        }
-      }
-      :finish => {
-        ends.get_or_insert(state.visit, []).push(at)
-        if boxes.get(state.visit) is some(found) {
-          for box in found { resume(edit chart, network, box, at) }
-        }
-      }
-      :blocked => {}
-    }
+    invariant at <= chart.size and is_sound(network, start, example, chart)
+    invariant is_explored(network, start, example, chart, at)
+    invariant meetings.covers(network, chart, at)
 
+    meetings.note(network, chart, at)
+    moves = moves_from(network, start, example, chart, meetings, at)
+    spec before = chart
+    add_all(edit chart, moves)
+    proof still_follows(network, start, example, before, chart)
     at += 1
   }
 
   chart
 }
 
-// Carries on past a box, now that its diagram has been finished.
-fn resume(edit chart: Chart, network: Network, box: Size, end: Size) {
-  advance(edit chart, network, chart.key_at(box), chart.key_at(end).consumed, :returned(box, end))
+// For each visit, the positions of the explored states that wait for it, and of those that end it.
+data Meetings { boxes: Map<Visit, List<Size>> = Map(), ends: Map<Visit, List<Size>> = Map() }
+
+spec fn Meetings.covers(self, network: Network, chart: Chart, known: Int) -> Bool {
+  known <= chart.size and every visit: Visit {
+    every at: Size {
+      listed(@boxes, visit).has(at) == (at < known and waits_for(network, chart.key_at(at), visit))
+        and listed(@ends, visit).has(at)
+          == (at < known and finishes(network, chart.key_at(at), visit))
+    }
+  }
 }
 
-// Adds the states just past `from`'s node.
-fn advance(edit chart: Chart, network: Network, from: State, consumed: Size, cause: Cause) {
-  for node in network.nodes[from.node].next {
-    state = State { visit: from.visit, node, consumed }
-    if not chart.has(state) { chart[state] = cause }
+fn listed(positions: Map<Visit, List<Size>>, visit: Visit) -> [Size] {
+  if positions.get(visit) is some(found) { found } else { [] }
+}
+
+fn Meetings.note(edit self, network: Network, chart: Chart, at: Size) {
+  proved require at < chart.size and @covers(network, chart, at)
+  claim @covers(network, chart, at + 1)
+
+  state = chart.key_at(at)
+  match network.nodes[state.node].action {
+    :call(start) => @boxes.get_or_insert(Visit { start, origin: state.consumed }, []).push(at)
+    :finish => @ends.get_or_insert(state.visit, []).push(at)
+    :pass | :consume(_) | :blocked => {}
+  }
+}
+
+data Move { state: State, cause: Cause }
+
+// What follows from the state at this position, alone or together with an earlier one.
+fn moves_from(
+  network: Network,
+  start: Size,
+  example: [Word],
+  chart: Chart,
+  meetings: Meetings,
+  at: Size,
+) -> List<Move> {
+  proved require at < chart.size and meetings.covers(network, chart, at + 1)
+  claim every move in result {
+    follows(network, start, example, chart, at + 1, move.state, move.cause)
+  }
+
+  claim every state: State {
+    every cause: Cause {
+      if follows(network, start, example, chart, at + 1, state, cause) {
+        follows(network, start, example, chart, at, state, cause)
+          or result.has(Move { state, cause })
+      }
+    }
+  }
+
+  here = chart.key_at(at)
+  match network.nodes[here.node].action {
+    :pass => moves_past(network, here, here.consumed, :stepped(at))
+    :consume(symbol) if example.get(here.consumed) is some(word) and symbol.matches(word) =>
+      moves_past(network, here, here.consumed + 1, :stepped(at))
+    :consume(_) | :blocked => []
+    :call(inner) => {
+      first = entrance(inner, here.consumed)
+      [Move { state: first, cause: :entered(at) }]
+        + returns(network, chart, [at], listed(meetings.ends, first.visit))
+    }
+    :finish => returns(network, chart, listed(meetings.boxes, here.visit), [at])
+  }
+}
+
+// Carries on past each of these boxes, from each of these ends of its diagram.
+fn returns(network: Network, chart: Chart, boxes: [Size], ends: [Size]) -> List<Move> {
+  claim every move: Move {
+    result.has(move)
+      == (move.cause is :returned(box, end)
+        and boxes.has(box)
+        and ends.has(end)
+        and is_return(network, chart, move))
+  }
+
+  var moves = List<Move>()
+  for i, box in boxes {
+    invariant every move: Move {
+      moves.has(move)
+        == (move.cause is :returned(b, e)
+          and boxes[..i].has(b)
+          and ends.has(e)
+          and is_return(network, chart, move))
+    }
+
+    spec before = moves
+    for j, end in ends {
+      invariant every move: Move {
+        moves.has(move)
+          == (before.has(move)
+            or (move.cause is :returned(b, e)
+              and b == box
+              and ends[..j].has(e)
+              and is_return(network, chart, move)))
+      }
+
+      moves += moves_past(
+        network,
+        chart.key_at(box),
+        chart.key_at(end).consumed,
+        :returned(box, end),
+      )
+    }
+  }
+
+  moves
+}
+
+spec fn is_return(network: Network, chart: Chart, move: Move) -> Bool {
+  move.cause is :returned(box, end)
+    and box < chart.size
+    and end < chart.size
+    and is_just_past(network, chart.key_at(box), move.state)
+    and move.state.consumed == chart.key_at(end).consumed
+}
+
+fn moves_past(network: Network, from: State, consumed: Size, cause: Cause) -> List<Move> {
+  claim every move: Move {
+    result.has(move)
+      == (is_just_past(network, from, move.state)
+        and move.state.consumed == consumed
+        and move.cause == cause)
+  }
+
+  network.nodes[from.node].next.map(node => Move {
+    state: State { visit: from.visit, node, consumed },
+    cause,
+  })
+}
+
+// A state keeps the cause by which it was first reached.
+fn add_all(edit chart: Chart, moves: [Move]) {
+  claim grew_by(old chart, chart, moves)
+  claim every move in moves { chart.has(move.state) }
+
+  for at, move in moves {
+    invariant grew_by(old chart, chart, moves)
+    invariant every done in moves[..at] { chart.has(done.state) }
+
+    if not chart.has(move.state) { chart[move.state] = move.cause }
+  }
+}
+
+spec fn begins_with(chart: Chart, before: Chart) -> Bool {
+  before.size <= chart.size and every at in 0..before.size {
+    chart.key_at(at) == before.key_at(at) and chart.value_at(at) == before.value_at(at)
+  }
+}
+
+spec fn grew_by(before: Chart, chart: Chart, moves: [Move]) -> Bool {
+  begins_with(chart, before)
+    and (every state, _ in before { chart.has(state) })
+    and every at in before.size..chart.size {
+      moves.has(Move { state: chart.key_at(at), cause: chart.value_at(at) })
+    }
+}
+
+proof fn still_follows(
+  network: Network,
+  start: Size,
+  example: [Word],
+  before: Chart,
+  chart: Chart,
+) {
+  require begins_with(chart, before)
+  claim every known in 0..=before.size {
+    every state: State {
+      every cause: Cause {
+        follows(network, start, example, chart, known, state, cause)
+          == follows(network, start, example, before, known, state, cause)
+      }
+    }
   }
 }
 
@@ -82,6 +235,19 @@ pub data Search { chart: Chart, accepted_at: Size? }
 
 pub fn search(network: Network, start: Size, example: [Word]) -> Search {
   require start < network.nodes.size
+
+  // The chart has just the states that a path can reach.
+  claim is_sound(network, start, example, result.chart)
+  claim is_explored(network, start, example, result.chart, result.chart.size)
+
+  // The example is accepted if one of them ends a path through all its words, and only then.
+  claim match result.accepted_at {
+    some(at) =>
+      at < result.chart.size and is_accepting(network, start, example, result.chart.key_at(at))
+    none => every at in 0..result.chart.size {
+      not is_accepting(network, start, example, result.chart.key_at(at))
+    }
+  }
 
   chart = explore(network, start, example)
   for at in 0..chart.size {

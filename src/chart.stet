@@ -1,8 +1,10 @@
 // Finds everywhere that an example can get to in a network. As in Earley's parser, a state records
 // where its diagram was entered and not the whole stack of boxes, and each state is explored once.
 // So empty loops and left recursion need no special care.
+part chart_lemmas
+
 import ./derivation {
-  finishes, follows, is_accepting, is_explored, is_just_past, is_sound, waits_for,
+  finishes, follows, is_accepting, is_explored, is_just_past, is_sound, max_states, waits_for,
 }
 import ./network { Network }
 import ./words { Word }
@@ -27,6 +29,7 @@ fn explore(network: Network, start: Size, example: [Word]) -> Chart {
   require start < network.nodes.size
   claim is_sound(network, start, example, result)
   claim is_explored(network, start, example, result, result.size)
+  claim result.size <= max_states(network, example)
 
   var chart = Map<State, Cause>(), meetings = Meetings {}, at: Size = 0
   chart[entrance(start, 0)] = :began
@@ -34,7 +37,10 @@ fn explore(network: Network, start: Size, example: [Word]) -> Chart {
     invariant at <= chart.size and is_sound(network, start, example, chart)
     invariant is_explored(network, start, example, chart, at)
     invariant meetings.covers(network, chart, at)
+    invariant every i in 0..chart.size { is_in_range(network, example, chart.key_at(i)) }
+    decreases max_states(network, example) - at
 
+    proof few_states(network, example, chart)
     meetings.note(network, chart, at)
     moves = moves_from(network, start, example, chart, meetings, at)
     spec before = chart
@@ -43,6 +49,7 @@ fn explore(network: Network, start: Size, example: [Word]) -> Chart {
     at += 1
   }
 
+  proof few_states(network, example, chart)
   chart
 }
 
@@ -207,24 +214,6 @@ spec fn grew_by(before: Chart, chart: Chart, moves: [Move]) -> Bool {
     }
 }
 
-proof fn still_follows(
-  network: Network,
-  start: Size,
-  example: [Word],
-  before: Chart,
-  chart: Chart,
-) {
-  require begins_with(chart, before)
-  claim every known in 0..=before.size {
-    every state: State {
-      every cause: Cause {
-        follows(network, start, example, chart, known, state, cause)
-          == follows(network, start, example, before, known, state, cause)
-      }
-    }
-  }
-}
-
 // Whether this is the end of the diagram that the example began in, and not of a visit inside it.
 pub fn State.is_complete(self, network: Network, start: Size) -> Bool {
   @visit == Visit { start, origin: 0 } and network.nodes[@node].action is :finish
@@ -235,6 +224,10 @@ pub data Search { chart: Chart, accepted_at: Size? }
 
 pub fn search(network: Network, start: Size, example: [Word]) -> Search {
   require start < network.nodes.size
+
+  // No loop causes a hang, since each state is explored once and there are only so many.
+  claim terminates
+  claim result.chart.size <= max_states(network, example)
 
   // The chart has just the states that a path can reach.
   claim is_sound(network, start, example, result.chart)

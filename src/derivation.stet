@@ -96,3 +96,8 @@ pub spec fn is_explored(
     }
   }
 }
+
+// A state and its visit each have a node and a count of words.
+pub spec fn max_states(network: Network, example: [Word]) -> Int {
+  network.nodes.size * (example.size + 1) * network.nodes.size * (example.size + 1)
+}

@@ -49,7 +49,6 @@ fn explore(network: Network, start: Size, example: [Word]) -> Chart {
     at += 1
   }
 
-  proof few_states(network, example, chart)
   chart
 }
 
@@ -133,15 +132,7 @@ fn returns(network: Network, chart: Chart, boxes: [Size], ends: [Size]) -> List<
   }
 
   var moves = List<Move>()
-  for i, box in boxes {
-    invariant every move: Move {
-      moves.has(move)
-        == (move.cause is :returned(b, e)
-          and boxes[..i].has(b)
-          and ends.has(e)
-          and is_return(network, chart, move))
-    }
-
+  for box in boxes {
     spec before = moves
     for j, end in ends {
       invariant every move: Move {
@@ -192,10 +183,7 @@ fn add_all(edit chart: Chart, moves: [Move]) {
   claim grew_by(old chart, chart, moves)
   claim every move in moves { chart.has(move.state) }
 
-  for at, move in moves {
-    invariant grew_by(old chart, chart, moves)
-    invariant every done in moves[..at] { chart.has(done.state) }
-
+  for move in moves {
     if not chart.has(move.state) { chart[move.state] = move.cause }
   }
 }

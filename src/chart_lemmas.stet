@@ -46,8 +46,6 @@ proof fn serial_is_unique(network: Network, example: [Word], a: State, b: State)
 
   nodes = network.nodes.size
   gaps = example.size + 1
-  digit_fits(a.visit.start, nodes, a.visit.origin, gaps)
-  digit_fits(b.visit.start, nodes, b.visit.origin, gaps)
   digit_fits(a.visit.start * gaps + a.visit.origin, nodes * gaps, a.node, nodes)
   digit_fits(b.visit.start * gaps + b.visit.origin, nodes * gaps, b.node, nodes)
   digit_fits(

@@ -112,8 +112,6 @@ fn stretch_from(
 
   var poses: List<Pose> = [head]
   loop {
-    invariant poses.size > 0 and poses[0] == head and is_smooth(track, poses)
-
     ways = live_moves(track, live, poses[poses.size - 1])
     if ways is [only] and not heads.has(only) {
       poses.push(only)

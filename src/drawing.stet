@@ -84,7 +84,13 @@ fn bare_word(grid: Grid, style: Style, at: Position) -> Label? {
     while continues_word(grid, style, at.right(width)) { width += 1 }
   }
 
-  Label { symbol: :literal(grid.text(at, width)), at, width }
+  // A heavy, double or dashed line is hardly meant as a word.
+  text = grid.text(at, width)
+  if text.chars.first_where(char => char is '─'..='╿') is some(line) {
+    fail Problem { at, message: "track can't be drawn with {line}. Use light lines, such as ─" }
+  }
+
+  Label { symbol: :literal(text), at, width }
 }
 
 fn continues_word(grid: Grid, style: Style, at: Position) -> Bool {

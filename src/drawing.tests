@@ -30,3 +30,7 @@ test "a drawing needs one start, one end and closed quotes" {
   expect symbols([">>-a-><", ">>-b-><"]) == "2:1: a drawing can have only one start, such as >>"
   expect symbols([`>>-"a-><`]) == "1:4: this quote is never closed"
 }
+
+test "an unknown kind of line isn't taken for a word" {
+  expect symbols([">>──══──><"]) == "1:5: track can't be drawn with ═. Use light lines, such as ─"
+}

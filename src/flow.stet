@@ -22,7 +22,9 @@ pub fn direct(edit track: Pieces, drawn: Drawing) {
     }
   }
 
-  refuse_stacked_pluses(track, drawn)
+  for at, piece in track {
+    if piece.shape is :crossing { check_crossing(drawn.glyphs, at) }
+  }
 }
 
 // Whether this is a crossing whose upright has only branches on it, all to the same side.
@@ -51,16 +53,16 @@ fn beyond(track: Pieces, from: Position, heading: Heading) -> List<Position> {
   cells
 }
 
-// These may be two crossings, or two junctions that merely touch.
-fn refuse_stacked_pluses(track: Pieces, drawn: Drawing) {
-  for at, piece in track {
-    is_stacked = [at, at.step(:south)].all(cell => drawn.glyphs.get(cell) == Glyph.joint(four_ways))
-    if is_stacked and piece.shape is :crossing {
-      fail Problem {
-        at,
-        message: "can't tell if this + joins the one below. Put a row between them",
-      }
-    }
+// Fails at a crossing that's just as likely to be meant as a junction.
+fn check_crossing(cells: Map<Position, Glyph>, at: Position) {
+  if cells[at] is :line(_) { return }
+
+  if [at, at.step(:south)].all(cell => cells[cell] == :joint(four_ways)) {
+    fail Problem { at, message: "can't tell if this + joins the one below. Put a row between them" }
+  }
+
+  if cells[at.step(:north)] == :arrow(:south) or cells[at.step(:south)] == :arrow(:north) {
+    fail Problem { at, message: "can't tell if the arrow joins this track or crosses it" }
   }
 }
 

@@ -74,5 +74,12 @@ test "what can't be decided is reported" {
          '-c-'
     """
   expect survey(stacked) == "3:10: can't tell if this + joins the one below. Put a row between them"
+  landing = """
+       .-,---.
+       V     |
+    >>-+-a-+-+-><
+       '-b-'
+    """
+  expect survey(landing) == "3:4: can't tell if the arrow joins this track or crosses it"
   expect survey(">>──a──<──><") == "1:8: the arrows on this track point both ways"
 }

@@ -51,12 +51,15 @@ pub fn is_drawing(grid: Grid) -> Bool {
   var has_start = false, has_end = false
   for row in grid.top..grid.bottom() {
     start = start_of(grid, row)
-    end = end_of(grid, row)
+    line = grid.text(Position { row, column: 0 }, grid.row(row).size)
 
     // Prose may well begin with `>-` or `|-`, but a marker of two characters is no accident.
-    if start?.width == 2 or end?.width == 2 { return true }
+    if start?.width == 2 or ends.any(end => end.char_count() == 2 and line.ends_with(end)) {
+      return true
+    }
+
     has_start = has_start or start is not none
-    has_end = has_end or end is not none
+    has_end = has_end or end_of(grid, row) is not none
   }
 
   has_start and has_end

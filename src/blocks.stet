@@ -36,10 +36,13 @@ fn paragraph(top: Int, lines: [Str]) -> Block {
 
 fn heading_on(line: Str) -> Block? { :heading(words.diagram_name(try line.strip_suffix(":"))) }
 
+// An example may be numbered, as in "Example 2.1:".
 fn example_on(row: Int, line: Str) -> Block? {
   (lead, some(text)) = line.cut(':') else return none
-  rest = try (lead.strip_prefix("example") else lead.strip_prefix("Example"))
-  if rest.is_blank() { return :example(row, none, unicode.trim(text)) }
+  (title, name) = lead.cut_text(" of ")
+  lowered = title.lower_ascii()
+  number = try lowered.strip_prefix("example")
+  if not number.chars.all(char => char is '0'..='9' | '.' | '-' | ' ') { return none }
 
-  :example(row, words.diagram_name(try rest.strip_prefix(" of ")), unicode.trim(text))
+  :example(row, name.map(given => words.diagram_name(given)), unicode.trim(text))
 }

@@ -64,7 +64,7 @@ test "a missing diagram fails the run, even if no example needs it" with scenari
   with_tool(() => {
     expect run_command("-", input: "a:\n>>-[b]-><") == CommandResult {
       exit_code: 1,
-      stdout: "a ::= b\n",
+      stdout: "a ::= b\n\nno examples\n",
       stderr: "-:2:4: there's no diagram named b\n",
     }
   })

@@ -27,6 +27,11 @@ test "diagrams and examples are found among prose" {
   ]
 }
 
+test "an example may be numbered or in capitals" {
+  expect parse(each("EXAMPLE: a", "Example 2.1: a", "example 3 of x: a")).examples[0].text == "a"
+  expect parse(each("Examples: a", "For example: a")).examples.is_empty()
+}
+
 test "each reference to a missing diagram is reported" {
   expect problems("a:\n>>-[b]-[a]-[c]-[b]-><") == [
     "2:4: there's no diagram named b",

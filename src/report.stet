@@ -77,7 +77,7 @@ fn explain(stop: Stop, given: [Word]) -> Text {
 }
 
 pub fn summary(verdicts: [Verdict]) -> Text {
-  if verdicts.is_empty() { return "" }
+  if verdicts.is_empty() { return "\nno examples\n" }
 
   counts = Verdict.all
     .filter(kind => verdicts.has(kind))

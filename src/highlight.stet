@@ -32,21 +32,13 @@ pub fn draw(diagram: Diagram, path: Set<Pose>, stop: Position?, has_color: Bool)
       for column, cell in grid.row(row) {
         at = Position { row, column }
         arms = arms_taken(path, at)
-        inked.push(
-          if at == stop {
-            (
-              :stopped,
-              unicode.pad_end(
-                if is_ascii(grid) { "X" } else { "✗" },
-                unicode.display_width(cell.text),
-              ),
-            )
-          } else if arms == Arms {} {
-            (:plain, cell.text)
-          } else {
-            (path_ink, if labeled.has(at) { cell.text } else { heavy(cell, arms) })
-          }
-        )
+        if at == stop {
+          inked.push((:stopped, stop_mark(grid, cell)))
+        } else if arms == Arms {} {
+          inked.push((:plain, cell.text))
+        } else {
+          inked.push((path_ink, if labeled.has(at) { cell.text } else { heavy(cell, arms) }))
+        }
       }
 
       lines.push(line_of(inked, has_color))
@@ -56,8 +48,13 @@ pub fn draw(diagram: Diagram, path: Set<Pose>, stop: Position?, has_color: Bool)
   lines
 }
 
-fn is_ascii(grid: Grid) -> Bool {
-  any row in grid.top..grid.bottom() { markers.start_of(grid, row)?.style is some(:ascii) }
+// It's as wide as the character that it covers.
+fn stop_mark(grid: Grid, cell: Cell) -> Text {
+  is_ascii = any row in grid.top..grid.bottom() {
+    markers.start_of(grid, row)?.style is some(:ascii)
+  }
+
+  unicode.pad_end(if is_ascii { "X" } else { "✗" }, unicode.display_width(cell.text))
 }
 
 fn label_cells(diagram: Diagram) -> Set<Position> {

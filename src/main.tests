@@ -124,3 +124,85 @@ test "a reader that goes away ends the tool with 141" with scenarios {
     expect process.wait_for_exit(1m) == 141
   })
 }
+
+fn expect_result(text: Str, expected: CommandResult) {
+  with_tool(() => { expect run_command("-", input: text) == expected })
+}
+
+fn stray_on_line_4(name: Str) -> Text {
+  "-:4:1: this line stands between two drawings of {name} and can't be read as one\n"
+}
+
+fn unchecked(line: Int, example: Str, name: Str) -> Text {
+  "\nnot checked (line {line}): {example}\n  the diagram {name} is broken\n"
+    + "\n1 example: 1 not checked\n"
+}
+
+test "a long diagram whose middle has lost a marker is broken" with scenarios {
+  expect_result(
+    "copy:\n>>-COPY--<file>-->\n\n>--TO--<place>----\n\n>--NOW-><\n\nexample: COPY a NOW\n",
+    CommandResult {
+      exit_code: 1,
+      stdout: unchecked(8, "COPY a NOW", "copy"),
+      stderr: stray_on_line_4("copy"),
+    },
+  )
+}
+
+test "a damaged middle in box-drawing characters is reported on its first line" with scenarios {
+  text = """
+    copy:
+    ►►──COPY──►
+
+    ───┬──────┬──►
+       ╰─FAST─╯
+
+    ►──<file>──►◄
+
+    example: COPY FAST a
+    """
+  stdout = unchecked(9, "COPY FAST a", "copy")
+  expect_result(text, CommandResult { exit_code: 1, stdout, stderr: stray_on_line_4("copy") })
+}
+
+test "a note after an arrowhead breaks only its own diagram" with scenarios {
+  text = "copy:\n>>-COPY-->\n\n>--TO--<place>-->  (1)\n\n>--NOW-><\n\nstop:\n>>-STOP-><\n"
+  stdout = "stop ::= \"STOP\"\n\nno examples\n"
+  expect_result(text, CommandResult { exit_code: 1, stdout, stderr: stray_on_line_4("copy") })
+}
+
+test "a middle that ends in a colon isn't passed over as a name" with scenarios {
+  text = "open:\n>>-OPEN-->\n\n>--<host>--:\n\n>--<port>-><\n\nexample: OPEN 80\n"
+  stdout = unchecked(8, "OPEN 80", "open")
+  expect_result(text, CommandResult { exit_code: 1, stdout, stderr: stray_on_line_4("open") })
+}
+
+test "fences and examples may stand between the drawings of a long diagram" with scenarios {
+  text = """
+    copy:
+    ```
+    >>-COPY-->
+    ```
+
+    example: COPY NOW
+
+    ```
+    >--NOW-><
+    ```
+
+    Use --force with care.
+    """
+  stdout = """
+    copy ::= "COPY" "NOW"
+
+    accepted (line 6): COPY NOW
+      copy:
+        >>#COPY##>
+
+        >##NOW#><
+
+    1 example: 1 accepted
+
+    """
+  expect_result(text, CommandResult { stdout })
+}

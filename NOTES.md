@@ -17,6 +17,7 @@
 5. Every reference to a missing diagram is reported.
 6. A printed rule allows just the sentences that its diagram does.
 7. A broken drawing is reported, and never read as if part of it weren't there.
+8. No rule is printed, and no example is accepted, from a diagram with one of its drawings left out.
 
 ## Other rules
 - An upright with no arrow can be taken either way, and joins every branch that meets it.

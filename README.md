@@ -68,6 +68,12 @@ curves:
 example: b c d c
 ```
 
+## Damaged drawings
+
+Damaged track can look like prose, so **only blank lines, code fences and example lines may stand
+between a drawing and the one that carries on from it.** Anything else there, even plain prose or a
+name, breaks the diagram, and is reported on its first line.
+
 ## What's proved, and what's tested
 
 Proved for every input:

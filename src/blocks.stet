@@ -5,17 +5,17 @@ import ./markers
 import ./words
 
 pub type Block =
-  | heading(name: Text)  // copy:
+  | heading(row: Int, name: Text)  // copy:
   | drawing(Grid)
   | example(row: Int, of: Text?, text: Text)  // example: COPY a, or example of copy: COPY a
-  | prose
+  | prose(row: Int)
 
 pub fn split(manual: Str) -> List<Block> {
   lines = manual.trim_prefix("\u{feff}").lines()
   var found = List<Block>(), top = 0
   for row, line in lines {
     text = unicode.trim(line)
-    one_liner = example_on(row, text) else heading_on(text)
+    one_liner = example_on(row, text) else heading_on(row, text)
     is_fence = text.starts_with("```") or text.starts_with("~~~")
     if one_liner is none and not is_fence and not text.is_empty() { continue }
 
@@ -31,10 +31,12 @@ pub fn split(manual: Str) -> List<Block> {
 
 fn paragraph(top: Int, lines: [Str]) -> Block {
   grid = Grid(top, lines)
-  if markers.is_drawing(grid) { :drawing(grid) } else { :prose }
+  if markers.is_drawing(grid) { :drawing(grid) } else { :prose(top) }
 }
 
-fn heading_on(line: Str) -> Block? { :heading(words.diagram_name(try line.strip_suffix(":"))) }
+fn heading_on(row: Int, line: Str) -> Block? {
+  :heading(row, words.diagram_name(try line.strip_suffix(":")))
+}
 
 // An example may be numbered, as in "Example 2.1:".
 fn example_on(row: Int, line: Str) -> Block? {

@@ -6,8 +6,9 @@ import ./markers
 import ./problem { Problem }
 import ./route { Route }
 
-// A diagram that couldn't be read has an empty route.
-pub data Diagram { drawings: List<Grid>, route: Route }
+// A diagram that couldn't be read has an empty route. `stray_row` is the first line of prose, or
+// name, that stands between two of its drawings. It may be a drawing that has lost a marker.
+pub data Diagram { drawings: List<Grid>, stray_row: Int? = none, route: Route }
 
 pub fn Diagram.is_broken(self) -> Bool { @route.is_empty() }
 
@@ -23,8 +24,8 @@ pub fn parse(text: Str) -> Manual {
   }
 
   var manual = gather(text)
-  for _, edit diagram in manual.diagrams {
-    diagram.route = route_through(diagram.drawings) catch problem {
+  for name, edit diagram in manual.diagrams {
+    diagram.route = route_through(name, diagram) catch problem {
       manual.problems.push(problem)
       continue
     }
@@ -38,18 +39,27 @@ pub fn parse(text: Str) -> Manual {
 fn gather(text: Str) -> Manual {
   var manual = Manual { diagrams: Map(), examples: [], problems: [] }
   var heading: Text? = none, current: Text? = none
+  var first_text_row: Int? = none  // of the names and prose since the last drawing
   for block in blocks.split(text) {
     name_above = heading.take()
     match block {
-      :heading(name) => heading = name
+      :heading(row, name) => {
+        heading = name
+        first_text_row = first_text_row else row
+      }
       :example(row, of, example) =>
         manual.examples.push(Example { row, diagram: of else current, text: example })
-      :drawing(grid) => if current is some(name) and is_continuation(grid) {
-        manual.diagrams[name].drawings.push(grid)
-      } else {
-        current = manual.begin_diagram(name_above, grid)
+      :drawing(grid) => {
+        text_above = first_text_row.take()
+        if current is some(name) and is_continuation(grid) {
+          edit diagram = manual.diagrams[name]
+          diagram.drawings.push(grid)
+          diagram.stray_row = diagram.stray_row else text_above
+        } else {
+          current = manual.begin_diagram(name_above, grid)
+        }
       }
-      :prose => {}
+      :prose(row) => first_text_row = first_text_row else row
     }
   }
 
@@ -81,15 +91,23 @@ fn Manual.begin_diagram(edit self, heading: Text?, grid: Grid) -> Text? {
   name
 }
 
-fn route_through(drawings: [Grid]) -> Route {
+fn route_through(name: Str, diagram: Diagram) -> Route {
   var whole: Route = []
-  for index, grid in drawings {
+  for index, grid in diagram.drawings {
+    // A fault in an earlier drawing comes first.
+    if diagram.stray_row is some(row) and row < grid.top {
+      fail Problem {
+        at: Position { row, column: 0 },
+        message: "this line stands between two drawings of {name} and can't be read as one",
+      }
+    }
+
     drawn = drawing.scan(grid)
     if index == 0 and drawn.start.carries_on {
       fail Problem { at: drawn.start.at, message: "there's no track for this to carry on from" }
     }
 
-    is_last = index == drawings.size - 1
+    is_last = index == diagram.drawings.size - 1
     if drawn.end.carries_on and is_last {
       fail Problem { at: drawn.end.at, message: "no drawing carries on from here" }
     }

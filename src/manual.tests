@@ -1,3 +1,5 @@
+import ./journey { Railway }
+
 fn problems(text: Str) -> List<Text> { parse(text).problems.map(problem => problem.describe()) }
 
 test "diagrams and examples are found among prose" {
@@ -61,4 +63,18 @@ test "the drawings of a long diagram have to join up" {
   expect problems("a:\n>>-->") == ["2:5: no drawing carries on from here"]
   expect problems("a:\n>>-><\n\n>--><")
     == ["2:4: the track ends here, but the next drawing carries on"]
+}
+
+test "a stray line is reported only if it's the diagram's first fault" {
+  expect problems("a:\n>>- -->\n\nprose\n\n>--><") == ["2:3: no track joins this on its right"]
+  expect problems("a:\n>>-><\n\nprose\n\n>--><")
+    == ["2:4: the track ends here, but the next drawing carries on"]
+  expect problems("a:\n>>-->\n\nprose\n\n>- -><")
+    == ["4:1: this line stands between two drawings of a and can't be read as one"]
+}
+
+test "no path gets through the box of a diagram with a stray line" {
+  parsed = parse("a:\n>>-[b]-><\nb:\n>>-->\n\nprose\n\n>--><")
+  stop = Railway(parsed.diagrams).travel("a", [])?.stop
+  expect stop?.expected == ["b (which is missing or broken)"]
 }

@@ -206,3 +206,52 @@ test "fences and examples may stand between the drawings of a long diagram" with
     """
   expect_result(text, CommandResult { stdout })
 }
+
+test "a short diagram with no closing bar is broken, and keeps its example" with scenarios {
+  expect_result(
+    "show:\n>>-<name>-><\n\nunit:\n{each("|--KB--", "|--KB--:", ">>--KB--:")}\n\nexample: MB\n",
+    CommandResult {
+      exit_code: 1,
+      stdout: "show ::= <name>\n" + unchecked(7, "MB", "unit"),
+      stderr: "-:5:1: this drawing has no end, such as ><\n",
+    },
+  )
+}
+
+test "a short diagram with no opening bar is broken" with scenarios {
+  expect_result("show:\n>>-<name>-><\n\nunit:\n\n───KB──┤\n", CommandResult {
+    exit_code: 1,
+    stdout: "show ::= <name>\n\nno examples\n",
+    stderr: "-:6:1: this drawing has no start, such as >>\n",
+  })
+}
+
+test "a table or a file tree under a name is still prose" with scenarios {
+  text = """
+    show:
+    >>-SHOW-><
+
+    The options:
+
+    | a | b |
+    |---|---|
+    | 1 | 2 |
+
+    The files:
+    ├── src
+    └── test
+
+    example: SHOW
+    """
+  stdout = """
+    show ::= "SHOW"
+
+    accepted (line 14): SHOW
+      show:
+        >>#SHOW#><
+
+    1 example: 1 accepted
+
+    """
+  expect_result(text, CommandResult { stdout })
+}

@@ -1,4 +1,5 @@
 // Writes manuals with slips in them, and checks that no drawing is passed over in silence.
+import ./journey { Railway }
 import ./manual { Manual }
 import ./report
 
@@ -108,5 +109,50 @@ test "a long diagram is read whole, or is reported at its first stray line" (
   } else {
     expect problems.is_empty()
     expect report.rules(parsed.diagrams).contains("\nx ::= \"A\" \"B\" \"C\"\n")
+  }
+}
+
+// What may stand between a name and its drawing.
+const lead_ins: List<List<Text>> = [[], [""], ["", "```text", ""], ["~~~"]]
+
+test "a short diagram with a slip is reported on its drawing, and keeps its example" {
+  start = each(">>", "|")
+  end = each("><", "|")
+  is_ascii = each(true, false)
+  for lead_in in lead_ins {
+    for shape in Shape.all {
+      above = opening + lead_in
+      sketch = Sketch { start, word: "A", end, shape }
+      expect parse(above + in_style(sketch.lines(), is_ascii) + closing).problems.is_empty()
+
+      for slip in Slip.all {
+        drawn = in_style(sketch.lines(slip), is_ascii)
+        parsed = parse(above + drawn + closing)
+        expect parsed.problems is [only] and above.size <= only.at.row < above.size + drawn.size
+        expect_only_x_is_broken(parsed)
+      }
+    }
+  }
+}
+
+test "a slip in any drawing of a long diagram is reported, and nothing is read from it" {
+  ends = [each(">>", "|"), ">", ">", each("><", "|")]
+  is_ascii = each(true, false)
+  damaged = each(0..3)
+  for shape in Shape.all {
+    for slip in Slip.all {
+      var lines = copy opening
+      for index in 0..3 {
+        sketch = Sketch { start: ends[index], word: "A", end: ends[index + 1], shape }
+        lines += in_style(sketch.lines(if index == damaged { slip } else { none }), is_ascii)
+        lines.push("")
+      }
+
+      parsed = parse(lines + closing)
+      expect not parsed.problems.is_empty()
+      expect not report.rules(parsed.diagrams).contains("\"A\"")
+      expect parsed.examples is [example]
+        and report.check(parsed.diagrams, Railway(parsed.diagrams), example, false).0 == :unchecked
+    }
   }
 }

@@ -18,6 +18,8 @@
 6. A printed rule allows just the sentences that its diagram does.
 7. A broken drawing is reported, and never read as if part of it weren't there.
 8. No rule is printed, and no example is accepted, from a diagram with one of its drawings left out.
+9. A drawing that has lost just one of its two markers is reported, if it's under a name or is part
+   of a long diagram.
 
 ## Other rules
 - An upright with no arrow can be taken either way, and joins every branch that meets it.
@@ -29,6 +31,8 @@
   directly above another `+`.
 - Only the first fault of a broken diagram is reported, so its references are checked once it's
   mended. It has no rule, and its examples are "not checked".
+- In the paragraph after a name, a line that starts a track with `>>-`, `|-` or their box-drawing
+  forms isn't a name, even if it ends in a colon. Nor is a branch of a file tree.
 - No path gets through the box of a missing or broken diagram. An example that avoids it can still
   be accepted, but the exit code is 1. So it is for a manual with no diagram.
 - In ASCII, one hyphen between letters or digits is part of a word. Two words need `--` or a space.

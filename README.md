@@ -74,6 +74,21 @@ Damaged track can look like prose, so **only blank lines, code fences and exampl
 between a drawing and the one that carries on from it.** Anything else there, even plain prose or a
 name, breaks the diagram, and is reported on its first line.
 
+**The paragraph after a name is a drawing if it has even one bar marker** (`|-`, `-|`, `├─` or
+`─┤`), so long as only blank lines or code fences come between. A bar is a marker only if it's first
+or last on its line and has nothing directly above or below it in its paragraph, so tables and file
+trees stay prose, unless they have just one line.
+
+Some damage still can't be told from prose, and isn't reported. Such a diagram gets no rule, and its
+examples go to the diagram before it:
+- A diagram of one or two drawings that has lost both its start and its end.
+- A drawing that has only a bar left, if it isn't under a name, or if the slip has moved that bar
+  directly above or below a branch.
+
+The first or last drawing of a long diagram may be taken for prose too. It's then reported at the
+join that it leaves open, as in "no drawing carries on from here". If it's the first, the rest seems
+to carry on from the diagram before, which is the one that's reported.
+
 ## What's proved, and what's tested
 
 Proved for every input:

@@ -15,27 +15,43 @@ pub fn split(manual: Str) -> List<Block> {
   var found = List<Block>(), top = 0
   for row, line in lines {
     text = unicode.trim(line)
-    one_liner = example_on(row, text) else heading_on(row, text)
+    is_under_name = ends_with_name(found)
+    one_liner = example_on(row, text) else heading_on(row, text, is_under_name)
     is_fence = text.starts_with("```") or text.starts_with("~~~")
     if one_liner is none and not is_fence and not text.is_empty() { continue }
 
-    if top < row { found.push(paragraph(top, lines[top..row])) }
+    if top < row { found.push(paragraph(top, lines[top..row], is_under_name)) }
     if one_liner is some(block) { found.push(block) }
     top = row + 1
   }
 
-  if top < lines.size { found.push(paragraph(top, lines[top..])) }
+  if top < lines.size {
+    found.push(paragraph(top, lines[top..], ends_with_name(found)))
+  }
 
   found
 }
 
-fn paragraph(top: Int, lines: [Str]) -> Block {
+// Blank lines and fences make no block, so they don't part a name from its paragraph.
+fn ends_with_name(blocks: [Block]) -> Bool { blocks.last() is some(:heading(_, _)) }
+
+fn paragraph(top: Int, lines: [Str], is_under_name: Bool) -> Block {
   grid = Grid(top, lines)
-  if markers.is_drawing(grid) { :drawing(grid) } else { :prose(top) }
+  if markers.is_drawing(grid, is_under_name) { :drawing(grid) } else { :prose(top) }
 }
 
-fn heading_on(row: Int, line: Str) -> Block? {
-  :heading(row, words.diagram_name(try line.strip_suffix(":")))
+fn heading_on(row: Int, line: Str, is_under_name: Bool) -> Block? {
+  name = try line.strip_suffix(":")
+  if is_under_name and is_track_or_branch(line) { return none }
+
+  :heading(row, words.diagram_name(name))
+}
+
+// Taking such a line for a name would hide a damaged drawing, such as `|--KB--:`, or would cut a
+// file tree down to one line, which looks like a drawing.
+fn is_track_or_branch(line: Str) -> Bool {
+  markers.start_of(Grid(0, [line]), 0)?.carries_on == false
+    or ["│", "└─", "| ", "`-- "].any(branch => line.starts_with(branch))
 }
 
 // An example may be numbered, as in "Example 2.1:".

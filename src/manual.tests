@@ -78,3 +78,18 @@ test "no path gets through the box of a diagram with a stray line" {
   stop = Railway(parsed.diagrams).travel("a", [])?.stop
   expect stop?.expected == ["b (which is missing or broken)"]
 }
+
+test "one bar is prose if an example or other prose parts it from the name" {
+  expect parse("a:\n{each("example: b", "prose")}\n\n|--b--").diagrams.is_empty()
+}
+
+test "a file tree is still prose if one of its lines ends in a colon" {
+  tree = each(
+    "├── a\n├── b:\n└── c",
+    "├── a\n└── b:\n    └── c",
+    "├── a\n│   └── b:\n└── c",
+    "|-- a\n`-- b:",
+    "|-- a\n|   `-- b:\n`-- c",
+  )
+  expect problems("The files:\n{tree}").is_empty()
+}

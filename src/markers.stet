@@ -46,20 +46,26 @@ fn marker_at(grid: Grid, at: Position, text: Str, track: Position) -> Marker? {
   Marker { at, width: text.char_count(), style, carries_on: text is ">" | "►" | "▶" }
 }
 
+// A bar is the only marker of one character that doesn't carry on.
+fn Marker.is_bar(self) -> Bool { @width == 1 and not @carries_on }
+
 // Whether a paragraph is meant as a drawing, even if it has lost one of its markers.
-pub fn is_drawing(grid: Grid) -> Bool {
+pub fn is_drawing(grid: Grid, is_under_name: Bool) -> Bool {
   var has_start = false, has_end = false
   for row in grid.top..grid.bottom() {
     start = start_of(grid, row)
+    end = end_of(grid, row)
     line = grid.text(Position { row, column: 0 }, grid.row(row).size)
 
     // Prose may well begin with `>-` or `|-`, but a marker of two characters is no accident.
-    if start?.width == 2 or ends.any(end => end.char_count() == 2 and line.ends_with(end)) {
+    if start?.width == 2 or ends.any(text => text.char_count() == 2 and line.ends_with(text)) {
       return true
     }
 
+    if is_under_name and (start?.is_bar() == true or end?.is_bar() == true) { return true }
+
     has_start = has_start or start is not none
-    has_end = has_end or end_of(grid, row) is not none
+    has_end = has_end or end is not none
   }
 
   has_start and has_end

@@ -1,9 +1,10 @@
 test "each kind of marker makes a drawing" {
-  expect is_drawing(Grid(0, [each(">>-a", "a-><", " |--a--|", "├─a─┤", ">--a-->", "▶▶─a─▶◀")]))
+  line = each(">>-a", "a-><", " |--a--|", "├─a─┤", ">--a-->", "▶▶─a─▶◀")
+  expect is_drawing(Grid(0, [line]), is_under_name: each(false, true))
 }
 
 test "a drawing in an unknown style is still a drawing, so that it's reported" {
-  expect is_drawing(Grid(0, [each(">> a ><", "►►══a══►◄")]))
+  expect is_drawing(Grid(0, [each(">> a ><", "►►══a══►◄")]), is_under_name: each(false, true))
 }
 
 test "prose, tables and trees aren't drawings" {
@@ -13,6 +14,14 @@ test "prose, tables and trees aren't drawings" {
     "| a | b |\n|---|---|",
     "┌─┬─┐\n├─┼─┤\n└─┴─┘",
     "├── src\n└── test",
+    ".\n|-- src\n`-- test",
+    ">- quoted",
   )
-  expect not is_drawing(Grid(0, text.lines()))
+  expect not is_drawing(Grid(0, text.lines()), is_under_name: each(false, true))
+}
+
+test "one bar makes a drawing only under a name" {
+  grid = Grid(0, [each("|--a", "a--|", "├─a", "a─┤", "|--a--| (1)")])
+  expect is_drawing(grid, is_under_name: true)
+  expect not is_drawing(grid, is_under_name: false)
 }

@@ -1,13 +1,12 @@
 # Notes
 
 ## Open questions
-- SPEC.md gives no notation. The program reads the style of IBM's manuals, in ASCII or in
-  box-drawing characters, and curves that are set into a line. Is another style needed?
-- Manuals draw both a crossing and a three-way choice as `┼`. It's read as a crossing, unless
-  everything else on its upright is a branch that runs beside the line through it, so that the
-  upright could have no traffic of its own.
-- SPEC.md doesn't say how an example supplies a value such as a file's name. Here `<file>` on a
-  track stands for any one word.
+- Rule 9 has one exception, because a bar with something directly above or below it is no marker.
+  If deleting a start marker moves the closing bar over a branch, as `+-a-+-|` over `  '-b-'`, the
+  drawing is prose. Should such a bar count, at the risk of reporting some tables?
+- If a long diagram's first drawing loses its start and has only `->` left, it's prose. The rest then
+  seems to carry on from the diagram before, so that one is reported and broken. Should `->` under a
+  name make a drawing, as a bar does?
 
 ## Rules that must always hold
 1. A path never reverses at a junction.
@@ -22,6 +21,11 @@
    of a long diagram.
 
 ## Other rules
+- The notation is the style of IBM's manuals, in ASCII or in box-drawing characters, and curves that
+  are set into a line. No other style is read.
+- `┼` is a crossing, unless everything else on its upright is a branch that runs beside the line
+  through it, so that the upright could have no traffic of its own. Then it's a three-way choice.
+- `<file>` on a track stands for any one word.
 - An upright with no arrow can be taken either way, and joins every branch that meets it.
 - A branch with no arrow keeps the heading of the track that it leaves, so a branch of a return loop
   runs right to left. A track that can only be entered from the right runs left.

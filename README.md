@@ -68,6 +68,8 @@ curves:
 example: b c d c
 ```
 
+**A lone `<` or `>` on a track is an arrow,** so an operator has to be quoted, as in `"<"`.
+
 ## Damaged drawings
 
 Damaged track can look like prose, so **only blank lines, code fences and example lines may stand
@@ -104,4 +106,6 @@ Proved for every input:
 The rest is only tested: which characters are track and which cells are crossings, which way a track
 runs, making the graph, splitting and matching words, the rules, the highlighting, the printing, and
 that these steps end. Random tangles of track compare both the verdicts and the rules with an
-independent model (src/ladder.tests), and test/large.py tries very large manuals.
+independent model (src/ladder.tests), and test/large.py tries very large manuals. Telling drawings
+from prose is only tested too, by manuals with a slip at either end of each drawing, or with stray
+lines between them (src/damage.tests).

@@ -14,6 +14,10 @@ test "brackets and arrows with track between them enclose nothing" {
   expect symbols([">>──[──a──]──<b──c>──><"]) == `"[" "a" "]" "b" "c"`
 }
 
+test "a lone < or > is an arrow, unless it's quoted" {
+  expect symbols([`>>-a-->--b--">"--c--<--d--"<"-><`]) == `"a" "b" ">" "c" "d" "<"`
+}
+
 test "a box's frame isn't track" {
   picture = each(
     ["   ┌───┐", ">>─┤ x ├─><", "   └───┘"],

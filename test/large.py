@@ -52,5 +52,7 @@ check(
     [*[f">>-[d{n}]-><\nd{n}:" for n in range(20_000)], ">>-a-><"],
     "a",
 )
+check("a long diagram", [">>-a-->", *["```\n\n```\n>--a-->"] * 20_000, "", ">--><"], "a " * 20_001)
+check("much prose under names", [">>-a-><", *["The files:\n├── a:\n└── b\n"] * 50_000], "a")
 check("deep recursion", [">>─┬─(─[x]─)─┬─><", "   ╰─────────╯"], "(" * 50_000 + ")" * 50_000)
 check("ambiguity", [">>─┬─[x]─[x]─┬─><", "   ├─a───────┤", "   ╰─────────╯"], "a " * 300)

@@ -255,3 +255,60 @@ test "a table or a file tree under a name is still prose" with scenarios {
     """
   expect_result(text, CommandResult { stdout })
 }
+
+const copying = "copy:\n>>-COPY--<file>-><\n\n"
+const copying_rule = "copy ::= \"COPY\" <file>\n"
+
+// The prose stands between a diagram and its example.
+fn expect_ignored(prose: Str) {
+  stdout = """
+    {copying_rule}
+    accepted (line {prose.lines().size + 5}): COPY a
+      copy:
+        >>#COPY##<file>#><
+
+    1 example: 1 accepted
+
+    """
+  expect_result("{copying}{prose}\n\nexample: COPY a\n", CommandResult { stdout })
+}
+
+test "a table is prose, even if its columns don't line up" with scenarios {
+  expect_ignored(
+    each(
+      "The options are:\n\n| Type | Default |\n|---|---|\n| file | yes |",
+      "Options:\n| Flag | Use |\n|:------------|------------|\n| -v | talk |",
+      "1. The defaults are:\n\n   |Name|Default|\n   |-|-|\n   |days-to-keep|-|",
+    )
+  )
+}
+
+test "a table is prose, even if a cell holds a marker" with scenarios {
+  expect_ignored("Each sign means this.\n\n| Meaning | Sign\n| --- | ---\n| the end | -><")
+}
+
+test "a table between two drawings breaks their diagram" with scenarios {
+  rows = "| Type | Default |\n|---|---|\n| file | yes |"
+  expect_result("copy:\n>>-COPY-->\n\n{rows}\n\n>--<file>-><\n\nexample: COPY a\n", CommandResult {
+    exit_code: 1,
+    stdout: unchecked(10, "COPY a", "copy"),
+    stderr: stray_on_line_4("copy"),
+  })
+}
+
+test "a damaged drawing is no table just because its lines begin with bars" with scenarios {
+  (drawn, example, fault) = each(
+    ("|--+-KB-+--\n   |    |\n   '-MB-'", "MB", "end, such as ><"),
+    ("|--KB--|\n|--BYTES--|", "KB", "start, such as >>"),
+  )
+  expect_result("{copying}unit:\n{drawn}\n\nexample: {example}\n", CommandResult {
+    exit_code: 1,
+    stdout: copying_rule + unchecked(drawn.lines().size + 6, example, "unit"),
+    stderr: "-:5:1: this drawing has no {fault}\n",
+  })
+}
+
+test "one line of bars and hyphens is a drawing" with scenarios {
+  stdout = "{copying_rule}nothing ::= ()\n\nno examples\n"
+  expect_result("{copying}nothing:\n|------|\n", CommandResult { stdout })
+}

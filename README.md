@@ -70,6 +70,10 @@ example: b c d c
 
 **A lone `<` or `>` on a track is an arrow,** so an operator has to be quoted, as in `"<"`.
 
+**A table is prose,** wherever it stands and whatever its cells hold. A paragraph of two lines or
+more is a table if every line begins with `|` in the same column, and its second line has only `|`,
+`-`, `:` and spaces. Like any prose, it breaks a long diagram if it stands between two drawings.
+
 ## Damaged drawings
 
 Damaged track can look like prose, so **only blank lines, code fences and example lines may stand
@@ -77,15 +81,15 @@ between a drawing and the one that carries on from it.** Anything else there, ev
 name, breaks the diagram, and is reported on its first line.
 
 **The paragraph after a name is a drawing if it has even one bar marker** (`|-`, `-|`, `├─` or
-`─┤`), so long as only blank lines or code fences come between. A bar is a marker only if it's first
-or last on its line and has nothing directly above or below it in its paragraph, so tables and file
-trees stay prose, unless they have just one line.
+`─┤`), so long as it's no table and only blank lines or code fences come between. A bar is a marker
+only if it's first or last on its line and has nothing directly above or below it in its paragraph.
 
 Some damage still can't be told from prose, and isn't reported. Such a diagram gets no rule, and its
 examples go to the diagram before it:
 - A diagram of one or two drawings that has lost both its start and its end.
 - A drawing that has only a bar left, if it isn't under a name, or if the slip has moved that bar
   directly above or below a branch.
+- A drawing that's so damaged that it's a table, such as `|--KB--|` directly over `|------|`.
 
 The first or last drawing of a long diagram may be taken for prose too. It's then reported at the
 join that it leaves open, as in "no drawing carries on from here". If it's the first, the rest seems

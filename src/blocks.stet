@@ -2,6 +2,7 @@
 import unicode
 import ./grid { Grid }
 import ./markers
+import ./tables
 import ./words
 
 pub type Block =
@@ -36,6 +37,8 @@ pub fn split(manual: Str) -> List<Block> {
 fn ends_with_name(blocks: [Block]) -> Bool { blocks.last() is some(:heading(_, _)) }
 
 fn paragraph(top: Int, lines: [Str], is_under_name: Bool) -> Block {
+  if tables.is_table(lines) { return :prose(top) }
+
   grid = Grid(top, lines)
   if markers.is_drawing(grid, is_under_name) { :drawing(grid) } else { :prose(top) }
 }

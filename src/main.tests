@@ -287,6 +287,16 @@ test "a table is prose, even if a cell holds a marker" with scenarios {
   expect_ignored("Each sign means this.\n\n| Meaning | Sign\n| --- | ---\n| the end | -><")
 }
 
+test "a table is prose, even if a row ends in a colon" with scenarios {
+  expect_ignored(
+    each(
+      "| Name | Default:\n|---|---|",
+      "Sizes:\n|Name|Size\n|---|---:\n|-|-",
+      "| Sign | Meaning\n|---|---\n| -> | see:\n| the end | -><",
+    )
+  )
+}
+
 test "a table between two drawings breaks their diagram" with scenarios {
   rows = "| Type | Default |\n|---|---|\n| file | yes |"
   expect_result("copy:\n>>-COPY-->\n\n{rows}\n\n>--<file>-><\n\nexample: COPY a\n", CommandResult {

@@ -17,6 +17,7 @@ table Content | text: Str {
   drawn_bar   | "─┤"
   drawn_end   | "─►◄"
   example     | "example: A"
+  name        | " see:"
 }
 
 table Underline | text: Str {
@@ -24,6 +25,8 @@ table Underline | text: Str {
   long          | "------------"
   spaced        | " --- "
   left          | ":---"
+  right         | "---:"
+  centered      | " :-: "
 }
 
 data Row<T> { cells: List<T>, is_closed: Bool } where cells.size <= 3
@@ -43,11 +46,12 @@ fn Table.lines(self) -> List<Text> {
 }
 
 // What stands around a table, and the indents of its even and odd lines.
-table Setting | before: Str       | after: Str | even: Str | odd: Str {
-  alone       | "\n"              | "\n"       | ""        | ""
-  under_name  | "Options:\n"      | "\n"       | ""        | ""
-  indented    | "Options:\n\n"    | "\n"       | "   "     | "   "
-  fenced      | "Options:\n```\n" | "\n```"    | "\t"      | "        "
+table Setting | before: Str       | after: Str          | even: Str | odd: Str {
+  alone       | "\n"              | "\n"                | ""        | ""
+  under_name  | "Options:\n"      | "\n"                | ""        | ""
+  wedged      | "Options:\n"      | "\nNotes:\nNone.\n" | ""        | ""
+  indented    | "Options:\n\n"    | "\n"                | "   "     | "   "
+  fenced      | "Options:\n```\n" | "\n```"             | "\t"      | "        "
 }
 
 fn Table.written(self, setting: Setting) -> Text {

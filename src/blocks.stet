@@ -13,13 +13,16 @@ pub type Block =
 
 pub fn split(manual: Str) -> List<Block> {
   lines = manual.trim_prefix("\u{feff}").lines()
-  var found = List<Block>(), top = 0
+  var found = List<Block>(), top = 0, table_bottom: Int? = none
   for row, line in lines {
-    text = unicode.trim(line)
     is_under_name = ends_with_name(found)
-    one_liner = example_on(row, text) else heading_on(row, text, is_under_name)
-    is_fence = text.starts_with("```") or text.starts_with("~~~")
-    if one_liner is none and not is_fence and not text.is_empty() { continue }
+
+    // A table's row isn't a name, even if it ends in a colon.
+    if row == top { table_bottom = bottom_of_table(lines, top, is_under_name) }
+    if table_bottom is some(bottom) and row < bottom { continue }
+
+    one_liner = one_liner_on(row, line, is_under_name)
+    if one_liner is none and not is_blank_or_fence(line) { continue }
 
     if top < row { found.push(paragraph(top, lines[top..row], is_under_name)) }
     if one_liner is some(block) { found.push(block) }
@@ -35,6 +38,25 @@ pub fn split(manual: Str) -> List<Block> {
 
 // Blank lines and fences make no block, so they don't part a name from its paragraph.
 fn ends_with_name(blocks: [Block]) -> Bool { blocks.last() is some(:heading(_, _)) }
+
+// The row after the paragraph that begins at `top`, if that paragraph is a table.
+fn bottom_of_table(lines: [Str], top: Int, is_under_name: Bool) -> Int? {
+  bottom = try tables.bottom_of_bars(lines, top)
+  is_whole_paragraph = bottom == lines.size
+    or is_blank_or_fence(lines[bottom])
+    or one_liner_on(bottom, lines[bottom], is_under_name) is not none
+  if is_whole_paragraph and tables.is_table(lines[top..bottom]) { bottom } else { none }
+}
+
+fn is_blank_or_fence(line: Str) -> Bool {
+  text = unicode.trim(line)
+  text.is_empty() or text.starts_with("```") or text.starts_with("~~~")
+}
+
+fn one_liner_on(row: Int, line: Str, is_under_name: Bool) -> Block? {
+  text = unicode.trim(line)
+  example_on(row, text) else heading_on(row, text, is_under_name)
+}
 
 fn paragraph(top: Int, lines: [Str], is_under_name: Bool) -> Block {
   if tables.is_table(lines) { return :prose(top) }

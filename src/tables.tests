@@ -117,3 +117,9 @@ test "a damaged drawing that's nearly a table is still reported" {
   parsed = manual.parse("x:\n{drawn}")
   expect parsed.problems.size == 1 and parsed.diagrams["x"].is_broken()
 }
+
+test "a name that begins with a bar is still a name outside a table" {
+  above = each("", "|---|\n", "| a |\n| b |\n", "| a |\n|---|\n")
+  parsed = manual.parse("{above}|x:\n>>-A-><")
+  expect report.rules(parsed.diagrams) == "|x ::= \"A\"\n"
+}

@@ -54,5 +54,8 @@ check(
 )
 check("a long diagram", [">>-a-->", *["```\n\n```\n>--a-->"] * 20_000, "", ">--><"], "a " * 20_001)
 check("much prose under names", [">>-a-><", *["The files:\n├── a:\n└── b\n"] * 50_000], "a")
+check("a long table", [">>-a-><", "", "|a|b:", "|-|-----:", *["|c|-><", "|d|e:"] * 200_000], "a")
+check("many tables", [">>-a-><", *["Options:\n| Type | Default |\n|---|---|\n"] * 50_000], "a")
+check("many rows that make no table", [">>-a-><", "", *["|:"] * 200_000, "prose"], "a")
 check("deep recursion", [">>─┬─(─[x]─)─┬─><", "   ╰─────────╯"], "(" * 50_000 + ")" * 50_000)
 check("ambiguity", [">>─┬─[x]─[x]─┬─><", "   ├─a───────┤", "   ╰─────────╯"], "a " * 300)

@@ -1,12 +1,9 @@
 # Notes
 
 ## Open questions
-- Rule 9 has one exception, because a bar with something directly above or below it is no marker.
-  If deleting a start marker moves the closing bar over a branch, as `+-a-+-|` over `  '-b-'`, the
-  drawing is prose. Should such a bar count, at the risk of reporting some tables?
-- If a long diagram's first drawing loses its start and has only `->` left, it's prose. The rest then
-  seems to carry on from the diagram before, so that one is reported and broken. Should `->` under a
-  name make a drawing, as a bar does?
+- Rule 10 has one exception. `Example:` ends in a colon, but it's the empty example, and is checked
+  even if a table follows it. Should it be prose there? Then adding a table after an empty example
+  would take that example's verdict away.
 
 ## Rules that must always hold
 1. A path never reverses at a junction.
@@ -18,7 +15,12 @@
 7. A broken drawing is reported, and never read as if part of it weren't there.
 8. No rule is printed, and no example is accepted, from a diagram with one of its drawings left out.
 9. A drawing that has lost just one of its two markers is reported, if it's under a name or is part
-   of a long diagram.
+   of a long diagram. The exception is a diagram of one drawing that has only a bar left, with
+   something directly above or below it. In a long diagram the report may fall on the drawing before
+   or after, and if the first drawing has only `->` left, the diagram before is reported instead.
+10. Adding a table, with or without a line ending in a colon before it, changes no rule, verdict or
+    exit code, unless it parts a drawing from its name or from the drawing before it. An example
+    line is still an example, even if it ends in a colon.
 
 ## Other rules
 - The notation is the style of IBM's manuals, in ASCII or in box-drawing characters, and curves that
@@ -35,6 +37,9 @@
   directly above another `+`.
 - Only the first fault of a broken diagram is reported, so its references are checked once it's
   mended. It has no rule, and its examples are "not checked".
+- A bar with something directly above or below it is no marker.
+- `->` alone under a name makes no drawing.
+- A table's row isn't a name, even if it ends in a colon.
 - In the paragraph after a name, a line that starts a track with `>>-`, `|-` or their box-drawing
   forms isn't a name, even if it ends in a colon. Nor is a branch of a file tree.
 - No path gets through the box of a missing or broken diagram. An example that avoids it can still

@@ -25,3 +25,12 @@ test "one bar makes a drawing only under a name" {
   expect is_drawing(grid, is_under_name: true)
   expect not is_drawing(grid, is_under_name: false)
 }
+
+test "a bar with something directly above or below it is no marker" {
+  text = each("+-a-+-|\n  '-b-'", "  .-<-.\n+-a-+-|")
+  expect not is_drawing(Grid(0, text.lines()), is_under_name: true)
+}
+
+test "an arrowhead alone makes no drawing, even under a name" {
+  expect not is_drawing(Grid(0, [each("--a-->", "──a──►")]), is_under_name: true)
+}

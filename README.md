@@ -95,6 +95,29 @@ The first or last drawing of a long diagram may be taken for prose too. It's the
 join that it leaves open, as in "no drawing carries on from here". If it's the first, the rest seems
 to carry on from the diagram before, which is the one that's reported.
 
+## Prose that's taken for a drawing
+
+Some prose can't be told from a drawing. It's then reported, and the examples after it are no longer
+checked against the diagram before it.
+
+- **A paragraph with one bar marker, after a line that ends in a colon,** since that line is a name.
+  A file tree is one, if it has a single line or is indented by hand, so that a `├` or `|` has
+  nothing directly above or below it. A code fence doesn't help. End the line with a full stop, or
+  put a paragraph of prose between the two. If one of the tree's own lines ends in a colon, reword
+  that too.
+
+  ```text
+  The files:
+  ├── src
+    ├── main.c
+  ```
+- **A table that doesn't meet the rule,** such as one that's quoted with `>`, or that shares its
+  paragraph with a sentence or a heading. Begin each row with `|` in the same column, and leave a
+  blank line above and below the table.
+- **Any other paragraph with a line that begins with `>>-` or ends in `><`,** or that has both a
+  start and an end marker, such as `|-` and `->`. The same goes for their box-drawing forms. Put the
+  marker in backticks, so that it isn't first or last on its line.
+
 ## What's proved, and what's tested
 
 Proved for every input:
@@ -112,4 +135,4 @@ runs, making the graph, splitting and matching words, the rules, the highlightin
 that these steps end. Random tangles of track compare both the verdicts and the rules with an
 independent model (src/ladder.tests), and test/large.py tries very large manuals. Telling drawings
 from prose is only tested too, by manuals with a slip at either end of each drawing, or with stray
-lines between them (src/damage.tests).
+lines between them (src/damage.tests), and by adding random tables to a manual (src/tables.tests).

@@ -38,6 +38,8 @@
 - Only the first fault of a broken diagram is reported, so its references are checked once it's
   mended. It has no rule, and its examples are "not checked".
 - A bar with something directly above or below it is no marker.
+- A word, placeholder or box that runs into the end marker is refused. `►►──GO-><` is one, since a
+  hyphen isn't track in a drawing that starts in box-drawing characters.
 - `->` alone under a name makes no drawing.
 - A table's row isn't a name, even if it ends in a colon.
 - In the paragraph after a name, a line that starts a track with `>>-`, `|-` or their box-drawing

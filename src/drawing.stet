@@ -52,6 +52,11 @@ fn Drawing.scan_at(edit self, grid: Grid, at: Position) -> Int {
   style = @start.style
   label = enclosed_label(grid, style, at) else bare_word(grid, style, at)
   if label is some(found) {
+    // Among box-drawing characters, the hyphen of `-><` is text, so a word can run on over it.
+    if at.row == @end.at.row and at.column + found.width > @end.at.column {
+      fail Problem { at, message: "this runs into the end marker. Put some track between them" }
+    }
+
     @labels.push(found)
     return @lay(:fixed(level), at, found.width)
   }

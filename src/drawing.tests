@@ -38,3 +38,9 @@ test "a drawing needs one start, one end and closed quotes" {
 test "an unknown kind of line isn't taken for a word" {
   expect symbols([">>──══──><"]) == "1:5: track can't be drawn with ═. Use light lines, such as ─"
 }
+
+test "a label can't swallow the end marker" {
+  complaint = "1:5: this runs into the end marker. Put some track between them"
+  expect symbols(["►►──" + each("GO-><", "-><", "GO-|", "<a-><", "<c++>", "|a-|")]) == complaint
+  expect symbols(["►►──GO-►◄"]) == `"GO-"`
+}

@@ -31,6 +31,8 @@
 - An upright with no arrow can be taken either way, and joins every branch that meets it.
 - A branch with no arrow keeps the heading of the track that it leaves, so a branch of a return loop
   runs right to left. A track that can only be entered from the right runs left.
+- Level track that could still be taken in both directions is refused as unclear. That can happen if
+  a track with no arrow is entered only in its middle.
 - Everything in a drawing's paragraph has to lie on a path from the start to the end. One space
   beside a word doesn't break the track.
 - A `+` or `┼` crossing is refused as unclear if an arrow lands on it. So is a `+` crossing that's

@@ -30,6 +30,11 @@ pub fn follow(drawn: Drawing) -> Route {
     if not traveled.has(at) {
       fail Problem { at, message: "no path from the start to the end goes over this track" }
     }
+
+    // A run that's entered at neither end has no flow, and a path could back into its branches.
+    if is_two_way(live, at) {
+      fail Problem { at, message: "can't tell which way this track runs. Give it an arrow" }
+    }
   }
 
   labels = by_first_pose(drawn.labels)
@@ -49,6 +54,11 @@ fn poses_between(track: Pieces, start: Pose, end: Pose) -> Set<Pose> {
   if not sources.has(end) { return Set() }
 
   graph.reachable([end], pose => sources.get(pose) else [])
+}
+
+// Whether paths go both ways between this cell and the one on its right.
+fn is_two_way(live: Set<Pose>, at: Position) -> Bool {
+  live.has(Pose { at, heading: :west }) and live.has(Pose { at: at.step(:east), heading: :east })
 }
 
 // A path meets a label at whichever end it comes to.

@@ -58,3 +58,35 @@ test "track that no complete path uses is reported" {
     """
   expect route_of(blocked) fails Problem { message: "no path leads from here to the end", .. }
 }
+
+// The middle row is entered at neither of its ends, so only an arrow can say which way it runs.
+fn entered_midway(arrow: Str) -> Text {
+  """
+    >>──╮
+      ╭─┴─{arrow}┬─a─┬─╮
+      │    ╰─b─╯ │
+      ╰─c─┬──────╯
+          ╰─><
+    """
+}
+
+test "track that a path could take in both directions is reported" {
+  message = "can't tell which way this track runs. Give it an arrow"
+  expect route_of(entered_midway("─")) fails Problem { at: Position { row: 1, column: 2 }, message }
+  expect route_of(entered_midway(">")) succeeds
+}
+
+test "a track may part to both sides, if each side leads only one way" {
+  picture = """
+    >>────╮
+      ╭─a─┴─b─╮
+      ▼       ▼
+      ╰───┬───╯
+          ╰──><
+    """
+  expect sentences(route_of(picture)) == ["a", "b"]
+  expect route_of(picture.replace("▼", "│")) fails Problem {
+    at: Position { row: 1, column: 2 },
+    ..,
+  }
+}

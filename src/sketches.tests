@@ -125,7 +125,7 @@ fn Sketch.extent(self, part: Part) -> Extent {
       }
     }
     :sidings(siding, main, above, below) => {
-      inner = @clearance(siding, main)
+      inner = @clearance(siding, main, is_below: above.is_empty())
       var width = inner.width
       for track in above + below { width = max(width, @extent(track).width) }
       Extent {
@@ -138,10 +138,13 @@ fn Sketch.extent(self, part: Part) -> Extent {
 }
 
 // An arrowhead needs a row beside the main track.
-fn Sketch.clearance(self, siding: Siding, main: Part) -> Extent {
-  inner = @extent(main)
-  least = if siding is :arrowhead { 1 } else { 0 }
-  Extent { width: inner.width, above: max(inner.above, least), below: max(inner.below, least) }
+fn Sketch.clearance(self, siding: Siding, main: Part, is_below: Bool) -> Extent {
+  var inner = @extent(main)
+  if siding is :arrowhead {
+    if is_below { inner.below = max(inner.below, 1) } else { inner.above = max(inner.above, 1) }
+  }
+
+  inner
 }
 
 fn Sketch.rows_for(self, track: Part) -> Int {
@@ -196,7 +199,7 @@ fn Sketch.draw(edit self, part: Part, from: Position, heading: Heading) -> Posit
     :mark(mark) => @draw_mark(mark, near, far, heading)
     :sidings(siding, main, above, below) => {
       @draw_track(main, near, far)
-      inner = @clearance(siding, main)
+      inner = @clearance(siding, main, is_below: above.is_empty())
       @draw_sidings(siding, above, near, far, :north, inner.above)
       @draw_sidings(siding, below, near, far, :south, inner.below)
     }

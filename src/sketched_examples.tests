@@ -1,0 +1,258 @@
+// Traces examples through sketched manuals, and compares all that's printed with a model that walks
+// the sketch a cell at a time.
+import graph
+import random
+import ./grid { Heading, Position }
+import ./journey { Railway }
+import ./manual { Example }
+import ./report
+import ./sketches { Depth, Mark, Sketch, pick, text_of, toward }
+
+// The head of a path. `boxes` has the last cell of each box that it's in.
+data Walker { at: Position, boxes: List<Position> = [], consumed: Int = 0 }
+
+// A way for a walker to go on, and the cells that this adds to its path.
+data Step { walker: Walker, cells: List<Position> }
+
+fn takes(mark: Mark, word: Str) -> Bool {
+  match mark {
+    :a | :b | :comma => word == mark.ascii
+    :placeholder => word != ","
+    :x | :y | :framed_y | :z => false
+  }
+}
+
+data Trial { sketch: read Sketch, words: [Text] }
+
+fn Trial.start(self) -> Walker { Walker { at: @sketch.starts["x"] } }
+
+fn Trial.steps(self, from: Walker) -> List<Step> {
+  links = @sketch.links_from(from.at)
+  if links.is_empty() {
+    var boxes = from.boxes
+    at = boxes.pop() else return []
+    return [Step { walker: Walker { ..from, at, boxes }, cells: [] }]
+  }
+
+  links.filter_map(link => {
+    past = Walker { ..from, at: link.to }
+    mark = link.mark else return Step { walker: past, cells: [link.to] }
+    cells = cells_after(from.at, link.to)
+    if @sketch.starts.get(mark.spelling) is some(at) {
+      return Step {
+        walker: Walker { ..from, at, boxes: from.boxes + [link.to] },
+        cells: cells + [at],
+      }
+    }
+
+    if not takes(mark, try @words.get(from.consumed)) { return none }
+    Step { walker: Walker { ..past, consumed: from.consumed + 1 }, cells }
+  })
+}
+
+fn cells_after(from: Position, last: Position) -> List<Position> {
+  next = from.step(toward(from, last))
+  if next == last { [last] } else { [next] + cells_after(next, last) }
+}
+
+fn Trial.walkers(self) -> List<Walker> {
+  graph.reachable([@start()], walker => @steps(walker).map(step => step.walker)).into_list()
+}
+
+fn Trial.furthest_walkers(self) -> List<Walker> {
+  walkers = @walkers()
+  most = walkers.map(walker => walker.consumed).max()
+  walkers.filter(walker => walker.consumed == most)
+}
+
+fn Trial.is_at_end(self, walker: Walker) -> Bool {
+  walker.boxes.is_empty() and @sketch.links_from(walker.at).is_empty()
+}
+
+fn Trial.is_accepted(self) -> Bool {
+  @walkers().any(walker => @is_at_end(walker) and walker.consumed == @words.size)
+}
+
+// The marks that the furthest paths have come to, in reading order.
+fn Trial.next_marks(self) -> List<Mark> {
+  cells = @furthest_walkers().map(walker => walker.at).sorted()
+  cells.filter_map(at => @sketch.links_from(at).first()?.mark)
+}
+
+fn Trial.explanation(self) -> Text {
+  var expected = List<Text>()
+  for mark in @next_marks() {
+    if mark is :z {
+      expected.push_unique("z (which is missing or broken)")
+    } else if not @sketch.starts.has(mark.spelling) {
+      expected.push_unique(mark.spelling)
+    }
+  }
+
+  furthest = @furthest_walkers()
+  if furthest.any(walker => @is_at_end(walker)) { expected.push("the end") }
+
+  place = match @words.get(furthest[0].consumed) {
+    some(word) => "stopped at word {furthest[0].consumed + 1}, \"{word}\""
+    none => "ran out of words"
+  }
+
+  "  {place}: expected {if expected.size > 1 { "one of " } else { "" }}{expected.join(", ")}"
+}
+
+// A path, with the cells that it has gone over. It `has_halted` if it's been at a fork, a mark or
+// the end since its last word.
+data Tour { walker: Walker, cells: List<Position>, has_halted: Bool = false }
+
+fn Trial.is_halt(self, walker: Walker) -> Bool {
+  links = @sketch.links_from(walker.at)
+  @is_at_end(walker) or links.size > 1 or links.any(link => link.mark is not none)
+}
+
+// The paths that go over all of these cells and no others.
+fn Trial.tours_of(self, inked: Set<Position>) -> List<Tour> {
+  tours = graph.reachable([Tour { walker: @start(), cells: [@start().at] }], tour => {
+    steps = @steps(tour.walker).filter(step => step.cells.all(at => inked.has(at)))
+    steps.map(step => Tour {
+      walker: step.walker,
+      cells: (tour.cells + step.cells.filter(at => not tour.cells.has(at))).sorted(),
+      has_halted: step.walker.consumed == tour.walker.consumed
+        and (tour.has_halted or @is_halt(tour.walker)),
+    })
+  })
+
+  wanted = inked.keys().sorted()
+  tours.keys().filter(tour => tour.cells == wanted)
+}
+
+// What an example's paragraph shows, by each cell's place in the manual.
+data Picture {
+  chars: Map<Position, Char> = Map(),
+  inked: Set<Position> = Set(),
+  stops: List<Position> = [],
+}
+
+fn Picture.new(lines: [Str], manual_lines: [Str]) -> Picture {
+  var picture = Picture {}, row = 0
+  for line in lines {
+    if line.ends_with(":") {
+      row = manual_lines.find(line.trim()) else panic("the manual has this name")
+    } else {
+      row += 1
+      picture.read_row(row, line.trim_prefix("    "))
+    }
+  }
+
+  picture
+}
+
+fn Picture.read_row(edit self, row: Int, line: Str) {
+  var at = Position { row, column: 0 }
+  colored = "0m{line}"
+  for run in colored.split_text("\u{1b}[") {
+    (color, some(text)) = run.cut('m') else panic("a color ends in m")
+    for char in text.chars {
+      @chars[at] = char
+      if color != "0" { @inked.add(at) }
+      if color == "1;31" { @stops.push(at) }
+      at = at.step(:east)
+    }
+  }
+}
+
+// These two tables come from the characters' names in Unicode.
+table with_heavy_arm(side: Heading) -> Str {
+  :north => "┃┖┗┚┛┞┠┡┣┦┨┩┫┸┹┺┻╀╂╃╄╇╉╊╋╿"
+  :east  => "━┍┏┕┗┝┡┢┣┮┯┲┳┶┷┺┻┾┿╄╆╇╈╊╋╼"
+  :south => "┃┎┏┒┓┟┠┢┣┧┨┪┫┰┱┲┳╁╂╅╆╈╉╊╋╽"
+  :west  => "━┑┓┙┛┥┩┪┫┭┯┱┳┵┷┹┻┽┿╃╅╇╈╉╋╾"
+}
+
+table with_light_arm(side: Heading) -> Str {
+  :north => "│└┕┘┙├┝┟┢┤┥┧┪┴┵┶┷┼┽┾┿╁╅╆╈╯╰╽"
+  :east  => "─┌┎└┖├┞┟┠┬┭┰┱┴┵┸┹┼┽╀╁╂╃╅╉╭╰╾"
+  :south => "│┌┍┐┑├┝┞┡┤┥┦┩┬┭┮┯┼┽┾┿╀╃╄╇╭╮╿"
+  :west  => "─┐┒┘┚┤┦┧┨┬┮┰┲┴┶┸┺┼┾╀╁╂╄╆╊╮╯╼"
+}
+
+// The path shows without color too, and nothing else in the drawing changes.
+fn expect_heavy_path(sketch: Sketch, picture: Picture) {
+  var labeled = Set<Position>()
+  for from, links in sketch.links {
+    if links is [link] and link.mark is not none { labeled.extend(cells_after(from, link.to)) }
+  }
+
+  for at, shown in picture.chars {
+    drawn = sketch.char(at)
+    arms = Heading.all.filter(side => with_light_arm(side).chars.has(drawn))
+    if picture.stops.has(at) {
+      expect shown == if sketch.is_ascii { 'X' } else { '✗' }
+    } else if not picture.inked.has(at) or labeled.has(at) {
+      expect shown == drawn
+    } else if arms.is_empty() {
+      expect shown == if drawn is '-' | '|' { '#' } else { drawn }
+    } else {
+      for side in Heading.all {
+        is_taken = sketch.arms[at].has(side) and picture.inked.has(at.step(side))
+        is_way_in = side is :west and at.column == 0  // A path comes into a ├ marker from outside.
+        expect with_heavy_arm(side).chars.has(shown) == (is_taken or is_way_in)
+        expect with_light_arm(side).chars.has(shown) == (arms.has(side) and not is_taken)
+      }
+    }
+  }
+}
+
+fn Trial.expect_paragraph(self, paragraph: Str, manual_text: Str) {
+  lines = paragraph.lines()
+  is_accepted = @is_accepted()
+  expect lines[1]
+    == "{if is_accepted { "accepted" } else { "rejected" }}: {@words.join(" ")}".trim()
+  if not is_accepted { expect lines[2] == @explanation() }
+
+  picture = Picture(lines[if is_accepted { 2 } else { 3 }..], manual_text.lines())
+  expect_heavy_path(@sketch, picture)
+
+  most = @furthest_walkers()[0].consumed
+  tours = @tours_of(picture.inked).filter(tour => tour.walker.consumed == most)
+  if is_accepted {
+    expect picture.stops.is_empty() and tours.any(tour => @is_at_end(tour.walker))
+  } else {
+    expect tours.any(
+      tour => picture.stops == [tour.walker.at] and @is_halt(tour.walker) and not tour.has_halted
+    )
+  }
+}
+
+const vocabulary: List<Text> = ["a", "b-2", ",", "A"]
+const max_words = 7
+
+// The model keeps each stack of boxes apart, so ambiguous recursion multiplies its work at each
+// word.
+const max_walkers = 1000
+
+// The example grows by a word that some path takes. At each length, every next word is tried.
+test "an example's verdict, track, furthest point and expected words are the model's" (
+  seed: u32,
+  depth: Depth,
+  is_ascii: Bool,
+) {
+  sketch = Sketch(seed, depth, is_ascii)
+  text = text_of(sketch.rows())
+  diagrams = manual.parse(text).diagrams
+  railway = Railway(diagrams)
+  var rng = random.stream(seed, 1), begun = List<Text>(), examples: List<List<Text>> = [[]]
+  while begun.size < max_words {
+    for word in vocabulary { examples.push(begun + [word]) }
+    trial = Trial { sketch, words: begun }
+    marks = trial.next_marks()
+    fitting = vocabulary.filter(word => marks.any(mark => takes(mark, word)))
+    if fitting.is_empty() or trial.walkers().size > max_walkers { break }
+    begun.push(pick(edit rng, fitting))
+  }
+
+  for words in examples {
+    example = Example { row: none, diagram: "x", text: words.join(" ") }
+    (_, paragraph) = report.check(diagrams, railway, example, has_color: true)
+    Trial { sketch, words }.expect_paragraph(paragraph, text)
+  }
+}

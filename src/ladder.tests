@@ -13,12 +13,17 @@ import ./words
 //      │     │             │     │
 //      ├─<───┼─<─b─┬───<───┴─<─c─┤
 data Ladder { rungs: [Rung; 4], ties: [Tie; 3] }
-data Rung { is_return: Bool, letters: [Letter?; 4] }
+data Rung { is_return: Bool, has_arrows: Bool, letters: [Letter?; 4] }
 data Tie { top: RungIndex, bottom: RungIndex }
 type RungIndex = Int where 0 <= it < 4
 type Letter = a | b | c
 
 fn Ladder.goes_west(self, rung: Int) -> Bool { rung > 0 and @rungs[rung].is_return }
+
+// Only a return needs its arrows.
+fn Ladder.arrow(self, rung: Int) -> Str {
+  if @goes_west(rung) { "<" } else if @rungs[rung].has_arrows { ">" } else { "─" }
+}
 
 // Post 0 and post 4 are the outer uprights. A tie from a rung to itself isn't drawn.
 fn Ladder.span(self, post: Int) -> (Int, Int) {
@@ -52,8 +57,7 @@ fn Ladder.draw(self, is_ascii: Bool) -> Text {
       level += @joint(rung, post)
       below += if top <= rung < bottom { "│     " } else { "      " }
       if post < 4 {
-        arrow = if @goes_west(rung) { "<" } else { ">" }
-        level += "─{arrow}─{@rungs[rung].letters[post]?.name else "─"}─"
+        level += "─{@arrow(rung)}─{@rungs[rung].letters[post]?.name else "─"}─"
       }
     }
 

@@ -83,6 +83,9 @@ fn is_padding(grid: Grid, style: Style, blank: Position) -> Bool {
 
 fn bare_word(grid: Grid, style: Style, at: Position) -> Label? {
   if not is_text(grid, style, at) { return none }
+  if is_loose_corner(grid, style, at) {
+    fail Problem { at, message: "no track joins this corner. If it's a word, put it in quotes" }
+  }
 
   var width = 1
   if not words.is_punctuation(' ', grid.char(at), grid.beside(at, :east)) {
@@ -96,6 +99,17 @@ fn bare_word(grid: Grid, style: Style, at: Position) -> Label? {
   }
 
   Label { symbol: :literal(text), at, width }
+}
+
+// A `.` or `'` whose junction is lost reads as a word, which would tie its branch to the next one.
+fn is_loose_corner(grid: Grid, style: Style, at: Position) -> Bool {
+  grid.char(at) is '.' | '\'' and [Heading.west, Heading.east].any(side => {
+    next = at.step(side)
+    neighbor = if grid.char(next) == ' ' { next.step(side) } else { next }
+    grid.beside(at, side.opposite()) is '-' | '<' | '>'
+      and grid.char(next) != '+'
+      and glyph_at(grid, style, neighbor) is some(:joint(_))
+  })
 }
 
 fn continues_word(grid: Grid, style: Style, at: Position) -> Bool {

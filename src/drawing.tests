@@ -44,3 +44,17 @@ test "a label can't swallow the end marker" {
   expect symbols(["►►──" + each("GO-><", "-><", "GO-|", "<a-><", "<c++>", "|a-|")]) == complaint
   expect symbols(["►►──GO-►◄"]) == `"GO-"`
 }
+
+test "a corner that has lost its plus isn't taken for a word on the branch beside it" {
+  (picture, place) = each(
+    ([">>-+---+-----+-><", "   '-a-' '-b-'", ""], "2:10"),
+    ([">>-+---+----+-><", "   '-a-''-b-'", ""], "2:9"),
+    (["   .-a-. .-b-.", ">>-+-----+---+-><", ""], "1:8"),
+    ([">>-+---+-----+-><", "   +-a-+ '<--'", "   '-c-'"], "2:10"),
+  )
+  expect symbols(picture) == "{place}: no track joins this corner. If it's a word, put it in quotes"
+}
+
+test "a full stop can still be a word" {
+  expect symbols([">>-+" + each("-.-", ".-", " . ", ` "."-`, "- .-") + "+-><"]) == `"."`
+}

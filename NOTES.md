@@ -35,8 +35,8 @@
   a track with no arrow is entered only in its middle.
 - Everything in a drawing's paragraph has to lie on a path from the start to the end. One space
   beside a word doesn't break the track.
-- In ASCII, a `.` or `'` that could be a corner whose `+` is lost has to be quoted. That's one with
-  level track on one side, and on the other a corner, or a space and then a corner or a `+`.
+- In ASCII, a `.` or `'` has to be quoted where it could be a damaged corner. That's if it meets one
+  of a corner's two tracks, and stands beside another corner, or one space from a corner or a `+`.
 - A `+` or `┼` crossing is refused as unclear if an arrow lands on it. So is a `+` crossing that's
   directly above another `+`.
 - Only the first fault of a broken diagram is reported, so its references are checked once it's

@@ -101,14 +101,12 @@ fn bare_word(grid: Grid, style: Style, at: Position) -> Label? {
   Label { symbol: :literal(text), at, width }
 }
 
-// A `.` or `'` whose junction is lost reads as a word, which would tie its branch to the next one.
+// A corner that has lost a track reads as a word, which would tie its branch to the one beside it.
 fn is_loose_corner(grid: Grid, style: Style, at: Position) -> Bool {
-  grid.char(at) is '.' | '\'' and [Heading.west, Heading.east].any(side => {
+  glyphs.is_half_corner(grid, at) and [Heading.west, Heading.east].any(side => {
     next = at.step(side)
     neighbor = if grid.char(next) == ' ' { next.step(side) } else { next }
-    grid.beside(at, side.opposite()) is '-' | '<' | '>'
-      and grid.char(next) != '+'
-      and glyph_at(grid, style, neighbor) is some(:joint(_))
+    grid.char(next) != '+' and glyph_at(grid, style, neighbor) is some(:joint(_))
   })
 }
 

@@ -45,12 +45,13 @@ test "a label can't swallow the end marker" {
   expect symbols(["►►──GO-►◄"]) == `"GO-"`
 }
 
-test "a corner that has lost its plus isn't taken for a word on the branch beside it" {
+test "a corner that has lost a track isn't taken for a word on the branch beside it" {
   (picture, place) = each(
     ([">>-+---+-----+-><", "   '-a-' '-b-'", ""], "2:10"),
     ([">>-+---+----+-><", "   '-a-''-b-'", ""], "2:9"),
     (["   .-a-. .-b-.", ">>-+-----+---+-><", ""], "1:8"),
     ([">>-+---+-----+-><", "   +-a-+ '<--'", "   '-c-'"], "2:10"),
+    ([">>-+---+-+----+-><", "   +-a-+ +--b-+", "   '-c-' ' -d-'"], "3:10"),
   )
   expect symbols(picture) == "{place}: no track joins this corner. If it's a word, put it in quotes"
 }

@@ -82,10 +82,25 @@ fn may_reach(char: Char, side: Heading) -> Bool {
 }
 
 fn is_ascii_corner(grid: Grid, at: Position, toward: Heading) -> Bool {
-  next = at.step(toward)
+  meets_level(grid, at) and meets_upright(grid, at, toward)
+}
+
+// Whether this is a `.` or `'` that meets just one of the two tracks that a corner needs.
+pub fn is_half_corner(grid: Grid, at: Position) -> Bool {
+  match grid.char(at) {
+    '.' => meets_level(grid, at) != meets_upright(grid, at, :south)
+    '\'' => meets_level(grid, at) != meets_upright(grid, at, :north)
+    else => false
+  }
+}
+
+fn meets_level(grid: Grid, at: Position) -> Bool {
   [grid.beside(at, :west), grid.beside(at, :east)].any(char => char is '-' | '<' | '>')
-    and (may_reach(grid.char(next), toward.opposite())
-      or ascii_arrow(grid, next) is some(:north | :south))
+}
+
+fn meets_upright(grid: Grid, at: Position, toward: Heading) -> Bool {
+  next = at.step(toward)
+  may_reach(grid.char(next), toward.opposite()) or ascii_arrow(grid, next) is some(:north | :south)
 }
 
 // As in `table-name`.

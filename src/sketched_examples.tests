@@ -177,17 +177,12 @@ table with_light_arm(side: Heading) -> Str {
 
 // The path shows without color too, and nothing else in the drawing changes.
 fn expect_heavy_path(sketch: Sketch, picture: Picture) {
-  var labeled = Set<Position>()
-  for from, links in sketch.links {
-    if links is [link] and link.mark is not none { labeled.extend(cells_after(from, link.to)) }
-  }
-
   for at, shown in picture.chars {
     drawn = sketch.char(at)
     arms = Heading.all.filter(side => with_light_arm(side).chars.has(drawn))
     if picture.stops.has(at) {
       expect shown == if sketch.is_ascii { 'X' } else { '✗' }
-    } else if not picture.inked.has(at) or labeled.has(at) {
+    } else if not picture.inked.has(at) or sketch.labeled.has(at) {
       expect shown == drawn
     } else if arms.is_empty() {
       expect shown == if drawn is '-' | '|' { '#' } else { drawn }

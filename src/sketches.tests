@@ -35,6 +35,8 @@ pub data Sketch {
   links: Map<Position, List<Link>> = Map(),
   arms: Map<Position, Set<Heading>> = Map(),
   lettering: Map<Position, Char> = Map(),  // what's drawn in place of a cell's arms
+  labeled: Set<Position> = Set(),  // the cells of the marks
+  framed: Set<Position> = Set(),  // the left edges of the boxes that have a top and a bottom
   starts: Map<Text, Position> = Map(),
   height: Int = 0,
 }
@@ -215,7 +217,9 @@ fn Sketch.draw_mark(edit self, mark: Mark, before: Position, last: Position, hea
   @arms.get_or_insert(before, Set()).add(heading)
   left = min(before.step(heading), last)
   @write(left, @label(mark))
+  for offset in 0..@label(mark).char_count() { @labeled.add(left.right(offset)) }
   if mark is :framed_y {
+    @framed.extend([left.step(:north), left, left.step(:south)])
     @write(left.step(:north), @styled(".---.", "┌───┐"))
     @write(left.step(:south), @styled("'---'", "└───┘"))
   }

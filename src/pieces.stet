@@ -69,9 +69,19 @@ pub spec fn is_lawful(pieces: Pieces, from: Pose, to: Pose) -> Bool {
     and (piece.shape != :crossing or to.heading == from.heading)
 }
 
+// The move is lawful, and the piece's arms, curve and flow allow it.
+pub spec fn can_move(pieces: Pieces, from: Pose, to: Pose) -> Bool {
+  opaque
+
+  claim if result { is_lawful(pieces, from, to) }
+
+  is_lawful(pieces, from, to) and pieces[from.at].allows(from.heading, to.heading)
+}
+
 // Where a path can go next.
 pub fn moves(pieces: Pieces, from: Pose) -> List<Pose> {
   claim every to in result { is_lawful(pieces, from, to) }
+  claim every to: Pose { result.has(to) == can_move(pieces, from, to) }
 
   piece = pieces.get(from.at) else return []
   var found = List<Pose>()

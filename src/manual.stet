@@ -5,10 +5,16 @@ import ./grid { Grid, Position }
 import ./markers
 import ./problem { Problem }
 import ./route { Route }
+import ./walks { is_joined, is_well_formed }
 
 // A diagram that couldn't be read has an empty route. `stray_row` is the first line of prose, or
 // name, that stands between two of its drawings. It may be a drawing that has lost a marker.
-pub data Diagram { drawings: List<Grid>, stray_row: Int? = none, route: Route }
+pub type Diagram {
+  pub readonly drawings: List<Grid>,
+  stray_row: Int? = none,
+  pub readonly route: Route,
+}
+  claim is_well_formed(@route)
 
 pub fn Diagram.is_broken(self) -> Bool { @route.is_empty() }
 
@@ -23,11 +29,16 @@ pub fn parse(text: Str) -> Manual {
     are_reported(diagram.route, result.diagrams, result.problems)
   }
 
+  // A diagram that can be used has all of its drawings.
+  claim every _, diagram in result.diagrams {
+    diagram.is_broken() or is_read_from(diagram.route, diagram.drawings)
+  }
+
   var manual = gather(text)
   for name, edit diagram in manual.diagrams {
     diagram.route = route_through(name, diagram) catch problem {
       manual.problems.push(problem)
-      continue
+      []
     }
   }
 
@@ -91,9 +102,23 @@ fn Manual.begin_diagram(edit self, heading: Text?, grid: Grid) -> Text? {
   name
 }
 
+// The whole is made of each drawing's route, in order, and of nothing else.
+spec fn is_read_from(whole: Route, drawings: [Grid]) -> Bool {
+  last = drawings.last() else return whole.is_empty()
+  drawing.scan(last) returns drawn and route.follow(drawn) returns part and any earlier: Route {
+    is_joined(whole, earlier, part) and is_read_from(earlier, drawings[..drawings.size - 1])
+  }
+}
+
 fn route_through(name: Str, diagram: Diagram) -> Route {
+  claim if succeeds {
+    is_well_formed(result) and is_read_from(result, diagram.drawings)
+  }
+
   var whole: Route = []
   for index, grid in diagram.drawings {
+    invariant is_well_formed(whole) and is_read_from(whole, diagram.drawings[..index])
+
     // A fault in an earlier drawing comes first.
     if diagram.stray_row is some(row) and row < grid.top {
       fail Problem {

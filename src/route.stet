@@ -8,7 +8,10 @@ import ./grid { Position }
 import ./joining
 import ./pieces { Pieces, Pose, can_move, is_lawful, moves }
 import ./problem { Problem }
-import ./walks { carries, is_labeled, is_smooth, is_well_formed, keeps_to_track, leads_to, meets }
+import ./walks {
+  carries, is_joined, is_labeled, is_moved, is_smooth, is_well_formed, keeps_to_track, leads_to,
+  meets,
+}
 
 // Cells that a path goes over in order, with no way on or off between them. Any label is on the
 // first of them, and `next` has the positions of the stretches that may follow.
@@ -309,11 +312,18 @@ pub fn Stretch.last_pose(self) -> Pose { @poses[@poses.size - 1] }
 
 // Adds the next drawing of a long diagram.
 pub fn extend(edit route: Route, take more: Route) {
+  proved require is_well_formed(route) and is_well_formed(more) and more.size > 0
+  claim is_joined(route, old route, old more)
+  claim is_well_formed(route)
+
   offset = route.size
   if offset > 0 { route[offset - 1].next.push(offset) }
-  for edit stretch in more {
-    for edit next in stretch.next { next += offset }
-  }
-
+  for edit stretch in more { stretch.move_by(offset) }
   route.append(more)
+}
+
+fn Stretch.move_by(edit self, offset: Int) {
+  claim is_moved(self, old self, offset)
+
+  for edit next in @next { next += offset }
 }

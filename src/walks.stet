@@ -65,3 +65,26 @@ pub spec fn is_labeled(stretch: Stretch, labels: [Label]) -> Bool {
       }
     }
 }
+
+// The route is `first` and then `second`, with one more step from the end of one to the start of
+// the other.
+pub spec fn is_joined(route: Route, first: Route, second: Route) -> Bool {
+  route.size == first.size + second.size
+    and (every at, stretch in first {
+      route[at].label == stretch.label
+        and route[at].poses == stretch.poses
+        and if at < first.size - 1 {
+          route[at].next == stretch.next
+        } else {
+          route[at].next is [next] and next == first.size
+        }
+    })
+    and every at, stretch in second { is_moved(route[first.size + at], stretch, first.size) }
+}
+
+pub spec fn is_moved(moved: Stretch, stretch: Stretch, offset: Int) -> Bool {
+  moved.label == stretch.label
+    and moved.poses == stretch.poses
+    and moved.next.size == stretch.next.size
+    and every i, next in stretch.next { moved.next[i] == next + offset }
+}

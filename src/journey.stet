@@ -1,34 +1,83 @@
 // Traces an example through a manual's diagrams: the track that it takes, and where it stops.
-import ./chart { Chart }
+part journey_lemmas
+
+import ./chart { Chart, State, Visit }
+import ./derivation { follows, is_accepting, is_explored, is_just_past, is_sound }
 import ./grid { Position }
 import ./manual { Diagram }
 import ./network { Action, Network, Node }
+import ./paths { Length, allows, passes, reaches }
 import ./pieces { Pose }
-import ./route { Stretch }
+import ./route { Route, Stretch }
+import ./walks { is_well_formed }
 import ./words { Word }
 
 // All the usable diagrams. Each node of the network stands for the place with the same index.
-pub type Railway { network: Network, places: List<Place>, starts: Map<Text, Size> }
+pub type Railway {
+  network: Network,
+  places: List<Place>,
+  starts: Map<Text, Size>,
+  pub readonly diagrams: ProofOnly<Map<Text, Diagram>>,
+}
+  claim mirrors(@network, @starts, @diagrams)
 
 data Place { diagram: Size, stretch: Stretch }
 
 pub fn Railway.new(diagrams: Map<Text, Diagram>) -> Railway {
-  var places = List<Place>(), starts = Map<Text, Size>()
-  for index in 0..diagrams.size {
-    diagram = diagrams.value_at(index)
-    if not diagram.is_broken() { starts[diagrams.key_at(index)] = places.size }
-    for stretch in diagram.route { places.push(Place { diagram: index, stretch }) }
+  claim identical(result.diagrams, diagrams)
+
+  (places, starts) = lay_out(diagrams)
+  nodes =
+    places.map(place => node_for(place.stretch, starts[diagrams.key_at(place.diagram)], starts))
+  network = Network { nodes }
+  prove every name: Text {
+    if starts.has(name) {
+      diagrams.has(name) and is_laid(network, starts, diagrams[name].route, starts[name])
+    }
+  } by {
+    index = diagrams.position(name) else 0
+    prove is_placed(places, starts, diagrams, index)
+    route = diagrams[name].route
+    prove is_well_formed(route)
+    prove every at in 0..route.size {
+      stands_for(network.nodes[starts[name] + at], starts, route, starts[name], at)
+    } by {
+      prove places[starts[name] + at].stretch == route[at]
+        and places[starts[name] + at].diagram == index
+    }
   }
 
-  nodes = places.map(place => {
-    start = starts[diagrams.key_at(place.diagram)]
-    Node {
-      action: action_of(place.stretch, starts),
-      next: place.stretch.next.map(next => Size(start + next)),
-    }
-  })
+  Railway { network, places, starts, diagrams: proof_only(diagrams) }
+}
 
-  Railway { network: Network { nodes }, places, starts }
+// Every diagram's stretches in one list, and where each usable diagram starts in it.
+fn lay_out(diagrams: Map<Text, Diagram>) -> (List<Place>, Map<Text, Size>) {
+  claim every name: Text {
+    result.1.has(name) == (diagrams.has(name) and diagrams[name].route.size > 0)
+  }
+
+  claim every index in 0..diagrams.size { is_placed(result.0, result.1, diagrams, index) }
+
+  var places = List<Place>(), starts = Map<Text, Size>()
+  for index in 0..diagrams.size {
+    invariant every name: Text {
+      starts.has(name)
+        == (diagrams.position(name) is some(at) and at < index and diagrams[name].route.size > 0)
+    }
+
+    invariant every done in 0..index { is_placed(places, starts, diagrams, done) }
+
+    diagram = diagrams.value_at(index)
+    if not diagram.is_broken() { starts[diagrams.key_at(index)] = places.size }
+    places += diagram.route.map(stretch => Place { diagram: index, stretch })
+  }
+
+  (places, starts)
+}
+
+// `start` is the first node of the stretch's own diagram.
+fn node_for(stretch: Stretch, start: Size, starts: Map<Text, Size>) -> Node {
+  Node { action: action_of(stretch, starts), next: stretch.next.map(next => Size(start + next)) }
 }
 
 fn action_of(stretch: Stretch, starts: Map<Text, Size>) -> Action {
@@ -48,8 +97,16 @@ pub data Stop { at: Position, consumed: Size, expected: List<Text> }
 
 // Returns none if the diagram is missing or broken.
 pub fn Railway.travel(self, diagram: Str, example: [Word]) -> Journey? {
+  claim (result is none) == (not @diagrams.has(diagram) or @diagrams[diagram].route.is_empty())
+
+  // The example is accepted if a complete path consumes all its words, and only then.
+  claim if result is some(journey) {
+    (journey.stop is none) == allows(@diagrams, @diagrams[diagram].route, example)
+  }
+
   start = try @starts.get(diagram)
   found = chart.search(@network, start, example)
+  proof search_is_exact(self, start, @diagrams[diagram].route, example, found.chart)
   if found.accepted_at is some(end) {
     return Journey { taken: @poses_of(path_to(found.chart, end)), stop: none }
   }

@@ -4,6 +4,7 @@ import ./grammar
 import ./highlight
 import ./journey { Railway, Stop }
 import ./manual { Diagram, Example }
+import ./paths { allows }
 import ./words { Word }
 
 pub table Verdict | text: Str {
@@ -29,6 +30,19 @@ pub fn check(
   example: Example,
   has_color: Bool,
 ) -> (Verdict, Text) {
+  proved require identical(railway.diagrams, diagrams)
+
+  // An example that can be checked is accepted if a complete path consumes all its words, and is
+  // rejected if none does.
+  claim if example.diagram is some(name)
+      and diagrams.get(name) is some(diagram)
+      and not diagram.is_broken()
+      and words.split(example.text) returns given {
+    result.0 == if allows(diagrams, diagram.route, given) { :accepted } else { :rejected }
+  } else {
+    result.0 == :unchecked
+  }
+
   name = example.diagram else return unchecked(example, "it has no diagram")
   given = words.split(example.text) catch _ { return unchecked(example, "a quote is never closed") }
   if not diagrams.has(name) { return unchecked(example, "there's no diagram named {name}") }

@@ -9,7 +9,6 @@ import ./network { Action, Network, Node }
 import ./paths { Length, allows, passes, reaches }
 import ./pieces { Pose }
 import ./route { Route, Stretch }
-import ./walks { is_well_formed }
 import ./words { Word }
 
 // All the usable diagrams. Each node of the network stands for the place with the same index.
@@ -36,9 +35,7 @@ pub fn Railway.new(diagrams: Map<Text, Diagram>) -> Railway {
     }
   } by {
     index = diagrams.position(name) else 0
-    prove is_placed(places, starts, diagrams, index)
     route = diagrams[name].route
-    prove is_well_formed(route)
     prove every at in 0..route.size {
       stands_for(network.nodes[starts[name] + at], starts, route, starts[name], at)
     } by {

@@ -54,8 +54,6 @@ proof fn consumes_no_more(network: Network, start: Size, example: [Word], states
   claim states.key_at(at).consumed <= example.size
   decreases at
 
-  prove follows(network, start, example, states, at, states.key_at(at), states.value_at(at))
-
   if states.value_at(at) is :stepped(from) | :entered(from) | :returned(_, from) {
     consumes_no_more(network, start, example, states, from)
   }
@@ -81,28 +79,17 @@ proof fn state_has_path(
   consumes_no_more(railway.network, start, example, states, at)
   state = states.key_at(at)
   first = state.visit.start
-  prove follows(railway.network, start, example, states, at, state, states.value_at(at))
   match states.value_at(at) {
     :began | :entered(_) => {}
     :stepped(from) => {
       state_has_path(railway, start, example, states, from, route, steps - 1)
-      before = states.key_at(from).node - first
-      prove stands_for(railway.network.nodes[first + before], railway.starts, route, first, before)
-      prove any next in route[before].next { next == state.node - first }
     }
     :returned(box, end) => {
       state_has_path(railway, start, example, states, box, route, steps - 1)
       before = states.key_at(box).node - first
-      prove stands_for(railway.network.nodes[first + before], railway.starts, route, first, before)
-      prove any next in route[before].next { next == state.node - first }
       if route[before].label?.symbol is some(:reference(name)) {
-        prove railway.starts.has(name) and railway.diagrams.has(name)
         inner = railway.diagrams[name].route
         state_has_path(railway, start, example, states, end, inner, steps - 1)
-        entry = railway.starts[name]
-        last = states.key_at(end).node - entry
-        prove stands_for(railway.network.nodes[entry + last], railway.starts, inner, entry, last)
-        prove last == inner.size - 1
       }
     }
   }
@@ -166,26 +153,19 @@ proof fn path_has_state(
     } by {
       previous = State { visit: state.visit, node: first + before, consumed: middle }
       path_has_state(railway, start, example, states, previous, route, shorter)
+
+      // The path's last step is an edge of the network, so the search took it.
       prove stands_for(railway.network.nodes[first + before], railway.starts, route, first, before)
-      prove is_just_past(railway.network, previous, state)
+        and is_just_past(railway.network, previous, state)
+
       from = states.position(previous) else 0
-      prove from < states.size and states.key_at(from) == previous
       if route[before].label?.symbol is some(:reference(name)) {
-        prove railway.starts.has(name)
         inner = railway.diagrams[name].route
         visit = Visit { start: railway.starts[name], origin: middle }
-        prove is_laid(railway.network, railway.starts, inner, visit.start)
         entry = State { visit, node: visit.start, consumed: middle }
         exit = State { visit, node: visit.start + (inner.size - 1), consumed: state.consumed }
         prove follows(railway.network, start, example, states, states.size, entry, :entered(from))
         path_has_state(railway, start, example, states, exit, inner, shorter)
-        prove stands_for(
-          railway.network.nodes[exit.node],
-          railway.starts,
-          inner,
-          visit.start,
-          inner.size - 1,
-        )
         end = states.position(exit) else 0
         prove follows(
           railway.network,
@@ -225,9 +205,6 @@ proof fn search_is_exact(
   } by {
     length = Length { steps: at }
     state_has_path(railway, start, example, states, at, route, length.steps)
-    last = states.key_at(at).node - start
-    prove stands_for(railway.network.nodes[start + last], railway.starts, route, start, last)
-    prove reaches(railway.diagrams, example, route, route.size - 1, 0, example.size, length.steps)
   }
 
   visit = Visit { start, origin: 0 }
@@ -241,17 +218,11 @@ proof fn search_is_exact(
     State { visit, node: start, consumed: 0 },
     :began,
   )
-  prove states.has(State { visit, node: start, consumed: 0 })
   prove every length: Length {
     if reaches(railway.diagrams, example, route, route.size - 1, 0, example.size, length.steps) {
       states.has(end)
     }
   } by {
-    prove end.node - end.visit.start == route.size - 1
-    prove has_path(railway.diagrams, example, route, end, length.steps)
     path_has_state(railway, start, example, states, end, route, length)
   }
-
-  prove stands_for(railway.network.nodes[end.node], railway.starts, route, start, route.size - 1)
-  prove is_accepting(railway.network, start, example, end)
 }

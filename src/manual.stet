@@ -117,6 +117,7 @@ fn route_through(name: Str, diagram: Diagram) -> Route {
 
   var whole: Route = []
   for index, grid in diagram.drawings {
+    // Each drawing so far has been joined on.
     invariant is_well_formed(whole) and is_read_from(whole, diagram.drawings[..index])
 
     // A fault in an earlier drawing comes first.

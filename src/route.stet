@@ -295,7 +295,6 @@ fn stretch_from(
   var poses: List<Pose> = [head]
   loop {
     invariant poses.size > 0 and poses[0] == head and has_no_fork(track, live, poses)
-    invariant live.has(poses[poses.size - 1])
     invariant every i in 1..poses.size { not heads.has(poses[i]) and not labels.has(poses[i]) }
 
     ways = live_moves(track, live, poses[poses.size - 1])

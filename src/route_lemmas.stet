@@ -97,7 +97,6 @@ proof fn carried_walk_leads(
   decreases walk.size
 
   if at < route.size - 1 {
-    prove is_faithful(route, route[at], track, live, end)
     if offset + 1 < route[at].poses.size {
       carried_walk_leads(route, track, live, end, walk[1..], at, offset + 1)
     } else {
@@ -126,8 +125,6 @@ proof fn live_walk_is_carried(
   decreases walk.size
 
   if at < route.size - 1 {
-    prove is_faithful(route, route[at], track, live, end)
-    prove walk.size > 1 and is_live_move(track, live, walk[0], walk[1])
     if offset + 1 < route[at].poses.size {
       live_walk_is_carried(route, track, live, end, walk[1..], at, offset + 1)
     } else {

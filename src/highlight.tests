@@ -48,3 +48,9 @@ test "color tells an accepted path from a rejected one" {
 test "a manual's control characters don't reach the terminal" {
   expect traced(">>-a\u{1b}-><", "") == ">>Xa\u{fffd}-><"
 }
+
+test "a left-recursive box is marked only if the path goes through it" {
+  picture = ">>-+-[x]--b-+-><\n   '-a------'"
+  expect traced(picture, "a") == ">>#+-[x]--b-+#><\n   '#a######'"
+  expect traced(picture, "a b") == ">>#+#[x]##b#+#><\n   '#a######'"
+}

@@ -35,3 +35,9 @@ test "loose ends and stray text are reported" {
   expect complaint([">>-a-+-b-><"])
     == "1:6: no track turns here. If this is a word, put it in quotes"
 }
+
+test "the end of one branch isn't joined to the start of the next" {
+  picture = [">>-+---++---+-><", "   '-a-''-b-'"]
+  expect piece(picture, 1, 7).arms == Arms { north: true, west: true }
+  expect piece(picture, 1, 8).arms == Arms { north: true, east: true }
+}

@@ -102,6 +102,21 @@ test "color can be asked for in a pipe" with scenarios {
   })
 }
 
+test "a diagram that's only itself rejects its example, and expects nothing" with scenarios {
+  stdout = """
+    a ::= a
+
+    rejected (line 3): b
+      stopped at word 1, "b": no word leads on from here
+      a:
+        >>X[a]-><
+
+    1 example: 1 rejected
+
+    """
+  expect_result("a:\n>>-[a]-><\nexample: b", CommandResult { exit_code: 1, stdout })
+}
+
 test "a wrong command line or file is refused" with scenarios {
   with_tool(() => {
     write_file("binary", [u8(0xff)])

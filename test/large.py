@@ -6,14 +6,15 @@ import subprocess
 import time
 
 
-def check(name, lines, example):
+def check(name, lines, example, verdict="accepted"):
     manual = "\n".join(["x:", *lines, "example of x: " + example])
     began = time.monotonic()
     run = subprocess.run(
         [os.environ["PROGRAM"], "-"], input=manual.encode(), capture_output=True, timeout=50
     )
-    assert run.returncode == 0, (name, run.returncode, run.stderr[:500])
-    assert run.stdout.endswith(b"1 example: 1 accepted\n"), name
+    exit_code = 0 if verdict == "accepted" else 1
+    assert run.returncode == exit_code, (name, run.returncode, run.stderr[:500])
+    assert run.stdout.endswith(f"1 example: 1 {verdict}\n".encode()), name
     print(f"{name}: {time.monotonic() - began:.1f} s, {len(run.stdout):,} bytes")
 
 
@@ -59,3 +60,10 @@ check("many tables", [">>-a-><", *["Options:\n| Type | Default |\n|---|---|\n"] 
 check("many rows that make no table", [">>-a-><", "", *["|:"] * 200_000, "prose"], "a")
 check("deep recursion", [">>─┬─(─[x]─)─┬─><", "   ╰─────────╯"], "(" * 50_000 + ")" * 50_000)
 check("ambiguity", [">>─┬─[x]─[x]─┬─><", "   ├─a───────┤", "   ╰─────────╯"], "a " * 300)
+
+# Finding the furthest point has loops of its own, which only a rejected example runs.
+empty_loops = [line.replace("a", "─") for line in nested_loops(200, "─")]
+check("a stop among empty loops", empty_loops, "a", "rejected")
+chain = [f">>-[d{n}]-><\nd{n}:" for n in range(20_000)]
+check("a stop inside many boxes", [*chain, ">>-a--b-><"], "a c", "rejected")
+check("a stop after many boxes", [*chain, ">>-a-><"], "a c", "rejected")

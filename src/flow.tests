@@ -83,3 +83,23 @@ test "what can't be decided is reported" {
   expect survey(landing) == "3:4: can't tell if the arrow joins this track or crosses it"
   expect survey(">>──a──<──><") == "1:8: the arrows on this track point both ways"
 }
+
+test "a branch between a track and its return runs left to right" {
+  picture = """
+       ╭─<───┬─╮
+       │ ╭─b─╯ │
+    >>─┴─┴─a───┴─><
+    """
+  expect survey(picture) == "east east"
+}
+
+test "two loops that land on one cell don't cross there" {
+  picture = """
+       .-b-.
+       V   |
+    >>---a-+-+-><
+       ^     |
+       '--c--'
+    """
+  expect survey(picture) == "west east west"
+}

@@ -41,3 +41,8 @@ test "the end of one branch isn't joined to the start of the next" {
   expect piece(picture, 1, 7).arms == Arms { north: true, west: true }
   expect piece(picture, 1, 8).arms == Arms { north: true, east: true }
 }
+
+test "a box with half a frame is reported" {
+  expect complaint(["   ┌───┐", ">>─┤ x ├─><"]) == "1:4: no track joins this from below"
+  expect complaint([">>─┤ x ├─><", "   └───┘"]) == "2:4: no track joins this from above"
+}

@@ -4,6 +4,8 @@
 - Rule 10 has one exception. `Example:` ends in a colon, but it's the empty example, and is checked
   even if a table follows it. Should it be prose there? Then adding a table after an empty example
   would take that example's verdict away.
+- One space beside a word doesn't break the track, but one between track and a placeholder does, so
+  `>>-- <file> --><` is reported as broken. Should that be read too? For now it's still refused.
 
 ## Rules that must always hold
 1. A path never reverses at a junction.

@@ -95,6 +95,9 @@ The first or last drawing of a long diagram may be taken for prose too. It's the
 join that it leaves open, as in "no drawing carries on from here". If it's the first, the rest seems
 to carry on from the diagram before, which is the one that's reported.
 
+A slip isn't reported if what's left is a sound drawing of something else. A loop that has lost its
+only arrow may be a branch, and a stray character between two corners may join them.
+
 ## Prose that's taken for a drawing
 
 Some prose can't be told from a drawing. It's then reported, and the examples after it are no longer
@@ -120,19 +123,39 @@ checked against the diagram before it.
 
 ## What's proved, and what's tested
 
-Proved for every input:
-- Once a drawing has been read as pieces of track, no path over them reverses, skips a cell, or
-  turns on a crossing (src/pieces.stet, src/route.stet).
-- Once the tracks have been made into one graph, an example is accepted if a complete path consumes
-  all its words, and only then (src/chart.stet, src/derivation.stet).
-- That search always ends, whatever empty loops or recursion the graph has, after a number of states
-  that's polynomial in the sizes of the graph and the example.
+The proofs begin once a drawing's characters have been read as pieces of track and labels, and they
+end at an example's verdict. Proved for every input:
+- A drawing that isn't refused gets a route with every path over its pieces from the start to the
+  end, and no other. No path reverses, skips a cell, or turns on a crossing. Before the last cell,
+  the route has a word, placeholder or box just where a path comes onto one (src/route.stet,
+  src/walks.stet).
+- A diagram is either broken, or is the routes of all the drawings that were found for it, joined in
+  order (src/manual.stet).
+- An example is accepted if a complete path through those routes, and through the diagrams in their
+  boxes, consumes all its words. If there's no such path it's rejected. It's "not checked" just if
+  its diagram is missing or broken, or it can't be split into words (src/report.stet,
+  src/journey.stet, src/paths.stet).
+- The search for that path always ends, whatever empty loops or recursion there are, after a number
+  of states that's polynomial in the sizes of the diagrams and the example (src/chart.stet).
 - Every box on a diagram's paths that names a missing diagram gets an entry in the list of problems
   (src/manual.stet).
 
-The rest is only tested: which characters are track and which cells are crossings, which way a track
-runs, making the graph, splitting and matching words, the rules, the highlighting, the printing, and
-that these steps end. Random tangles of track compare both the verdicts and the rules with an
-independent model (src/ladder.tests), and test/large.py tries very large manuals. Telling drawings
-from prose is only tested too, by manuals with a slip at either end of each drawing, or with stray
-lines between them (src/damage.tests), and by adding random tables to a manual (src/tables.tests).
+The proofs use the code's own two tests of which turns a piece allows and whether a word matches.
+They don't say that a sound drawing is never refused, or that the program never crashes.
+
+Checked on every run: that a drawing has no loose end, no track that's off every path, and no level
+track that can be taken in both directions.
+
+The rest is only tested: which paragraphs are drawings, which characters are track and which cells
+are crossings, which way a track runs, splitting and matching words, the rules, the highlighting,
+the furthest point, the printing and the exit code, and that all the steps but the search end.
+
+| Test | Its input | What it expects |
+|-|-|-|
+| src/sketched_rules.tests | random manuals with branches, nested loops, boxes and long diagrams | only missing diagrams are reported, and each printed rule allows just what was drawn, at any length |
+| src/sketched_examples.tests | examples of up to seven words in those | a model's verdict and expected words, and one path highlighted, up to the end or the furthest point |
+| src/sketched_damage.tests | those manuals, with one of ten kinds of damage inside the track | a report and no rule, or the same rules if it's harmless |
+| src/ladder.tests | random tangles with crossings | a model's verdicts and rules, and no crash when they're smudged |
+| src/damage.tests | a slip at either end of a drawing, or stray lines between two | a report |
+| src/tables.tests | random tables, added to a manual | no change |
+| test/large.py | very large manuals | the right verdict, in good time |

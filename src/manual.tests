@@ -34,6 +34,10 @@ test "an example may be numbered or in capitals" {
   expect parse(each("Examples: a", "For example: a")).examples.is_empty()
 }
 
+test "an example of another diagram may be in capitals too" {
+  expect parse("EXAMPLE OF x: b").examples == [Example { row: 0, diagram: "x", text: "b" }]
+}
+
 test "each reference to a missing diagram is reported" {
   expect problems("a:\n>>-[b]-[a]-[c]-[b]-><") == [
     "2:4: there's no diagram named b",

@@ -38,6 +38,12 @@ test "an example of another diagram may be in capitals too" {
   expect parse("EXAMPLE OF x: b").examples == [Example { row: 0, diagram: "x", text: "b" }]
 }
 
+test "an example is found whatever the case and spacing of the words that lead in to it" {
+  lead = [each("example", "Example", "EXAMPLE"), each("", "2.1"), each("of", "Of", "OF"), "My", "x"]
+  line = lead.join(each(" ", "  ", "\t", "\u{a0}")) + each(":", " :", "\u{a0}:") + " One of: 2"
+  expect parse(line).examples == [Example { row: 0, diagram: "My-x", text: "One of: 2" }]
+}
+
 test "each reference to a missing diagram is reported" {
   expect problems("a:\n>>-[b]-[a]-[c]-[b]-><") == [
     "2:4: there's no diagram named b",

@@ -82,10 +82,12 @@ fn is_track_or_branch(line: Str) -> Bool {
 // An example may be numbered, as in "Example 2.1:".
 fn example_on(row: Int, line: Str) -> Block? {
   (lead, some(text)) = line.cut(':') else return none
-  (title, name) = lead.cut_text(" of ")
-  lowered = title.lower_ascii()
-  number = try lowered.strip_prefix("example")
+  spaced = unicode.words(lead).join(" ")
+  lowered = spaced.lower_ascii()
+  (title, lowered_name) = lowered.cut_text(" of ")
+  number = try title.strip_prefix("example")
   if not number.chars.all(char => char is '0'..='9' | '.' | '-' | ' ') { return none }
 
-  :example(row, name.map(given => words.diagram_name(given)), unicode.trim(text))
+  name = lowered_name.map(tail => words.diagram_name(spaced.last_bytes(tail.size)))
+  :example(row, name, unicode.trim(text))
 }

@@ -18,6 +18,17 @@ test "a lone < or > is an arrow, unless it's quoted" {
   expect symbols([`>>-a-->--b--">"--c--<--d--"<"-><`]) == `"a" "b" ">" "c" "d" "<"`
 }
 
+test "a lone < or > is still an arrow if it touches a placeholder" {
+  expect symbols([">>-->COPY--><file>-->TO--<place>>--><"]) == `"COPY" <file> "TO" <place>`
+  expect symbols([">>-+-a------+-><", "   '-<<sep>-'"]) == `"a" <sep>`
+}
+
+test "an operator of two characters is no arrow, even if it touches a placeholder" {
+  expect symbols([">>-<a><=<b>-<c>=><d>-<<<e>>>-><"])
+    == `<a> "<=" <b> <c> "=" ">" <d> "<<" <e> ">>"`
+  expect symbols([">>-a>>b--c<<d--e<>f-><"]) == `"a>>b" "c<<d" "e<>f"`
+}
+
 test "a box's frame isn't track" {
   picture = each(
     ["   ┌───┐", ">>─┤ x ├─><", "   └───┘"],

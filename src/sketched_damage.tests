@@ -155,3 +155,28 @@ test "damage inside the track is reported, unless the drawing still means the sa
     }
   }
 }
+
+// The cells that are just a level line, away from its markers.
+fn plain_track(sketch: Sketch) -> List<Position> {
+  sketch.links.keys().filter(at => Damage.doubled.suits(sketch, at))
+}
+
+test "an arrow that points the way its track runs changes no rule, wherever it stands" (
+  seed: u32,
+  depth: Depth,
+  is_ascii: Bool,
+) {
+  sketch = Sketch(seed, depth, is_ascii)
+  var rows = sketch.rows(), rng = random.stream(seed, 1)
+  rules = report.rules(manual.parse(text_of(rows)).diagrams)
+  for at in plain_track(sketch) {
+    // Two arrows side by side are an operator, such as `>>`.
+    is_by_arrow = neighbors(at)
+      .any(other => rows[at.row][other.column] is '<' | '>' and not sketch.labeled.has(other))
+    if is_by_arrow or rng.chance(0.5) { continue }
+
+    rows[at.row][at.column] = if sketch.links[at][0].to.column > at.column { '>' } else { '<' }
+  }
+
+  expect report.rules(manual.parse(text_of(rows)).diagrams) == rules
+}

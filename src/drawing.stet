@@ -61,7 +61,7 @@ fn Drawing.scan_at(edit self, grid: Grid, at: Position) -> Int {
     return @lay(:fixed(level), at, found.width)
   }
 
-  if glyph_at(grid, style, at) is some(glyph) { return @lay(glyph, at, 1) }
+  if track_at(grid, style, at) is some(glyph) { return @lay(glyph, at, 1) }
 
   if is_padding(grid, style, at) { @lay(:fixed(level), at, 1) } else { 1 }
 }
@@ -71,8 +71,32 @@ fn Drawing.lay(edit self, glyph: Glyph, from: Position, width: Int) -> Int {
   width
 }
 
+// A placeholder's bracket makes no operator, so the first `>` of `-><file>` is an arrow too.
+fn track_at(grid: Grid, style: Style, at: Position) -> Glyph? {
+  if grid.char(at) is not '<' | '>' { return glyph_at(grid, style, at) }
+
+  free_sides =
+    [Heading.west, Heading.east].filter(side => not touches_placeholder(grid, style, at, side))
+  :arrow(try glyphs.level_arrow(grid.char(at), free_sides.map(side => grid.beside(at, side))))
+}
+
+// Whether a placeholder begins or ends in the next cell on this side, which is east or west.
+fn touches_placeholder(grid: Grid, style: Style, at: Position, side: Heading) -> Bool {
+  next = at.step(side)
+  if side is :east { return begins_placeholder(grid, style, next) }
+  if grid.char(next) != '>' { return false }
+
+  column = grid.row(at.row)[..next.column].find_last_where(cell => cell.char is '<' | '>')
+    else return false
+  begins_placeholder(grid, style, Position { row: at.row, column })
+}
+
+fn begins_placeholder(grid: Grid, style: Style, at: Position) -> Bool {
+  grid.char(at) == '<' and enclosed_label(grid, style, at) is not none
+}
+
 fn is_text(grid: Grid, style: Style, at: Position) -> Bool {
-  grid.char(at) != ' ' and glyph_at(grid, style, at) is none
+  grid.char(at) != ' ' and track_at(grid, style, at) is none
 }
 
 // One space beside a word doesn't break the track.

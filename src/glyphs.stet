@@ -60,13 +60,20 @@ pub fn glyph_at(grid: Grid, style: Style, at: Position) -> Glyph? {
 
 fn ascii_arrow(grid: Grid, at: Position) -> Heading? {
   sides = [grid.beside(at, :west), grid.beside(at, :east)]
-  is_operator = sides.any(char => char is '<' | '=' | '>')
   stands_alone = sides.all(char => char is ' ' | '|' | '│')
   match grid.char(at) {
-    '>' if not is_operator => :east
-    '<' if not is_operator => :west
     'v' | 'V' if stands_alone and may_reach(grid.beside(at, :north), :south) => :south
     '^' if stands_alone and may_reach(grid.beside(at, :south), :north) => :north
+    else => level_arrow(grid.char(at), sides)
+  }
+}
+
+// A `<` or `>` is an arrow, unless it makes an operator with one of these neighbors.
+pub fn level_arrow(char: Char, neighbors: [Char]) -> Heading? {
+  is_operator = neighbors.any(other => other is '<' | '=' | '>')
+  match char {
+    '>' if not is_operator => :east
+    '<' if not is_operator => :west
     else => none
   }
 }

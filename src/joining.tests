@@ -36,6 +36,13 @@ test "loose ends and stray text are reported" {
     == "1:6: no track turns here. If this is a word, put it in quotes"
 }
 
+test "one space beside a placeholder doesn't break the track, but two do" {
+  expect complaint([each(">>-COPY <from> <to>-><", ">>-- <file> --><", "►►── <file> ──►◄")]) == ""
+  expect complaint([">>-<from>  <to>-><"]) == "1:9: no track joins this on its right"
+  expect complaint([">>--> <to>  -><"]) == "1:10: no track joins this on its right"
+  expect complaint([">>-<a>--> --><"]) == "1:9: no track joins this on its right"
+}
+
 test "the end of one branch isn't joined to the start of the next" {
   picture = [">>-+---++---+-><", "   '-a-''-b-'"]
   expect piece(picture, 1, 7).arms == Arms { north: true, west: true }

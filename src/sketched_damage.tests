@@ -55,8 +55,10 @@ fn Damage.suits(self, sketch: Sketch, at: Position) -> Bool {
 // Whether the drawing still means what it did.
 fn Damage.is_harmless(self, sketch: Sketch, at: Position) -> Bool {
   match self {
-    // One space may stand beside a word, but an ASCII corner needs its hyphen.
-    :erased => is_beside(sketch, at, `ab2,"[]`) and not is_beside(sketch, at, ".'")
+    // One space may stand beside a label with no bars, but an ASCII corner needs its hyphen.
+    :erased => not is_beside(sketch, at, ".'") and neighbors(at).any(other => {
+      sketch.labeled.has(other) and sketch.char(other) is not '|' | '│' | '┤' | '├'
+    })
     :dropped | :doubled | :indented => {
       anchors =
         sketch.arms.keys().filter(cell => is_on_upright(sketch, cell)) + sketch.framed.keys()

@@ -4,8 +4,6 @@
 - Rule 10 has one exception. `Example:` ends in a colon, but it's the empty example, and is checked
   even if a table follows it. Should it be prose there? Then adding a table after an empty example
   would take that example's verdict away.
-- One space beside a word doesn't break the track, but one between track and a placeholder does, so
-  `>>-- <file> --><` is reported as broken. Should that be read too? For now it's still refused.
 
 ## Rules that must always hold
 1. A path never reverses at a junction.
@@ -36,7 +34,7 @@
 - Level track that could still be taken in both directions is refused as unclear. That can happen if
   a track with no arrow is entered only in its middle.
 - Everything in a drawing's paragraph has to lie on a path from the start to the end. One space
-  beside a word doesn't break the track.
+  beside a word, a placeholder or `[name]` doesn't break the track. A box's bars have to touch it.
 - In ASCII, a `.` or `'` has to be quoted where it could be a damaged corner. That's if it meets one
   of a corner's two tracks, and stands beside another corner, or one space from a corner or a `+`.
 - A `+` or `┼` crossing is refused as unclear if an arrow lands on it. So is a `+` crossing that's

@@ -99,10 +99,12 @@ fn is_text(grid: Grid, style: Style, at: Position) -> Bool {
   grid.char(at) != ' ' and track_at(grid, style, at) is none
 }
 
-// One space beside a word doesn't break the track.
+// One space beside a word or a placeholder doesn't break the track.
 fn is_padding(grid: Grid, style: Style, blank: Position) -> Bool {
-  sides = [blank.step(:west), blank.step(:east)]
-  sides.all(side => grid.char(side) != ' ') and sides.any(side => is_text(grid, style, side))
+  sides = [Heading.west, Heading.east]
+  sides.all(side => grid.beside(blank, side) != ' ') and sides.any(side => {
+    is_text(grid, style, blank.step(side)) or touches_placeholder(grid, style, blank, side)
+  })
 }
 
 fn bare_word(grid: Grid, style: Style, at: Position) -> Label? {

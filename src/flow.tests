@@ -40,6 +40,18 @@ test "a branch of a return track goes left too" {
   expect survey(picture) == "east west west"
 }
 
+test "one arrow is enough for two returns of a loop that's on a return track" {
+  picture = """
+         .-b---.
+         +-c->-+
+         |     V
+       .-+--d----.
+       V         |
+    >>-----a-----+-><
+    """
+  expect survey(picture) == "east east west east"
+}
+
 test "a winding track needs no arrows" {
   picture = """
     >>─┬──a──╮

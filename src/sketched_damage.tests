@@ -171,11 +171,14 @@ test "an arrow that points the way its track runs changes no rule, wherever it s
   sketch = Sketch(seed, depth, is_ascii)
   var rows = sketch.rows(), rng = random.stream(seed, 1)
   rules = report.rules(manual.parse(text_of(rows)).diagrams)
+
+  // With few arrows, most tracks have none, and have to take their direction from the others.
+  density = sketches.pick(edit rng, [0.02, 0.05, 0.1, 0.5])
   for at in plain_track(sketch) {
     // Two arrows side by side are an operator, such as `>>`.
     is_by_arrow = neighbors(at)
       .any(other => rows[at.row][other.column] is '<' | '>' and not sketch.labeled.has(other))
-    if is_by_arrow or rng.chance(0.5) { continue }
+    if is_by_arrow or not rng.chance(density) { continue }
 
     rows[at.row][at.column] = if sketch.links[at][0].to.column > at.column { '>' } else { '<' }
   }

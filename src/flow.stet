@@ -70,7 +70,8 @@ fn check_crossing(cells: Map<Position, Glyph>, at: Position) {
 data Entry { at: Position, heading: Heading }
 
 // A run follows its arrows. Without any, it keeps the heading of the run that it branches from.
-// Only the runs that are left over after that are entered by a U-turn.
+// Only the runs that are left over after that are entered by a U-turn. One from the end of a run
+// is the last resort, since it may be backing into a track that merges with that run.
 fn spread(edit track: Pieces) {
   var unexplored = Deque<Entry>()
   for arrow in arrows(track) {
@@ -79,21 +80,32 @@ fn spread(edit track: Pieces) {
     direct_run(edit track, edit unexplored, arrow)
   }
 
+  var u_turns_from_ends = List<Entry>()
   while not unexplored.is_empty() {
     var u_turns = List<Entry>()
     while unexplored.pop_front() is some(from) {
       for turning in turnings(track, from, :north) + turnings(track, from, :south) {
-        if turning.entry.heading != from.heading and not turning.is_only_way {
+        if turning.entry.heading == from.heading or turning.is_only_way {
+          direct_free_runs(edit track, edit unexplored, [turning.entry])
+        } else if track[from.at].arms.has(from.heading) {
           u_turns.push(turning.entry)
-        } else if track[turning.entry.at].flow is none {
-          direct_run(edit track, edit unexplored, turning.entry)
+        } else {
+          u_turns_from_ends.push(turning.entry)
         }
       }
     }
 
-    for entry in u_turns {
-      if track[entry.at].flow is none { direct_run(edit track, edit unexplored, entry) }
+    direct_free_runs(edit track, edit unexplored, u_turns)
+    if unexplored.is_empty() {
+      direct_free_runs(edit track, edit unexplored, replace(edit u_turns_from_ends, []))
     }
+  }
+}
+
+// Directs those of these runs that have no flow yet.
+fn direct_free_runs(edit track: Pieces, edit unexplored: Deque<Entry>, entries: [Entry]) {
+  for entry in entries {
+    if track[entry.at].flow is none { direct_run(edit track, edit unexplored, entry) }
   }
 }
 

@@ -96,6 +96,40 @@ test "what can't be decided is reported" {
   expect survey(">>──a──<──><") == "1:8: the arrows on this track point both ways"
 }
 
+const touching = "can't tell if this joins the track that it touches. Move them apart, or quote it"
+
+test "junctions that touch aren't taken for a crossing" {
+  picture = """
+    >>-+---++---+-><
+       +-a-++-b-+
+       '-c-''-d-'
+    """
+  expect survey(picture) == "2:9: {touching}"
+}
+
+test "a full stop that happens to be above a junction or an apostrophe isn't taken for track" {
+  junction = """
+    >>-+-<a>.<b>-----+-><
+       '----+-x-+----'
+            '-y-'
+    """
+  apostrophe = """
+    >>-+-<a>.<b>-----+-><
+       '----'<c>'----'
+    """
+  expect survey(junction) == "1:9: {touching}"
+  expect survey(apostrophe) == "2:9: {touching}"
+}
+
+test "a crossing may touch the corners and junctions that need it" {
+  picture = """
+    >>-+-a-{each("+", ".")}-----+-><
+       '-b-+-c---+
+           '--d--'
+    """
+  expect survey(picture) == "east east east east 2:8"
+}
+
 test "a branch between a track and its return runs left to right" {
   picture = """
        ╭─<───┬─╮

@@ -124,6 +124,8 @@ fn faulty_rows(parsed: Manual) -> List<Int> {
     .map(problem => problem.at.row)
 }
 
+fn rules_of(rows: [List<Char>]) -> Text { report.rules(manual.parse(text_of(rows)).diagrams) }
+
 const cells_per_damage = 3
 
 test "damage inside the track is reported, unless the drawing still means the same" (
@@ -133,7 +135,7 @@ test "damage inside the track is reported, unless the drawing still means the sa
 ) {
   sketch = Sketch(seed, depth, is_ascii)
   rows = sketch.rows()
-  rules = report.rules(manual.parse(text_of(rows)).diagrams)
+  rules = rules_of(rows)
   rules_of_y = rules[(try rules.find_bytes("y ::="))..]
   end_of_x = try rows.find(['y', ':'])
   var rng = random.stream(seed, 1), cells = List<Position>()
@@ -170,7 +172,7 @@ test "an arrow that points the way its track runs changes no rule, wherever it s
 ) {
   sketch = Sketch(seed, depth, is_ascii)
   var rows = sketch.rows(), rng = random.stream(seed, 1)
-  rules = report.rules(manual.parse(text_of(rows)).diagrams)
+  rules = rules_of(rows)
 
   // With few arrows, most tracks have none, and have to take their direction from the others.
   density = sketches.pick(edit rng, [0.02, 0.05, 0.1, 0.5])
@@ -183,5 +185,67 @@ test "an arrow that points the way its track runs changes no rule, wherever it s
     rows[at.row][at.column] = if sketch.links[at][0].to.column > at.column { '>' } else { '<' }
   }
 
-  expect report.rules(manual.parse(text_of(rows)).diagrams) == rules
+  expect rules_of(rows) == rules
+}
+
+fn expect_rules_or_report(rows: [List<Char>], rules: Str) {
+  parsed = manual.parse(text_of(rows))
+  if faulty_rows(parsed).is_empty() { expect report.rules(parsed.diagrams) == rules }
+}
+
+test "a . or ' on level track is a word or is reported, whatever is above and below it" (
+  seed: u32,
+  depth: Depth,
+) {
+  sketch = Sketch(seed, depth, is_ascii: true)
+  for (word, side) in [('.', Heading.south), ('\'', Heading.north)] {
+    for at in plain_track(sketch) {
+      if sketch.char(at.step(side)) is ' ' | '-'
+          or neighbors(at).any(other => sketch.char(other) != '-') {
+        continue
+      }
+
+      var rows = sketch.rows()
+      rows[at.row][at.column] = ';'
+      rules = rules_of(rows).replace(";", "{word}")
+      rows[at.row][at.column] = word
+      expect_rules_or_report(rows, rules)
+    }
+  }
+}
+
+// The lines of a choice, whose main track is the third of five.
+fn choice(above: Int, below: Int, corners: Str) -> List<Text> {
+  List.filled_by(5, row => {
+    if not 2 - above <= row <= 2 + below { return "     " }
+
+    edge = if row == 2 {
+      "+"
+    } else if row == 2 - above {
+      corners[..1]
+    } else if row == 2 + below {
+      corners[1..]
+    } else {
+      "+"
+    }
+
+    "{edge}-{row}-{edge}"
+  })
+}
+
+fn side_by_side(left: [Text], right: [Text], gap: Int) -> List<List<Char>> {
+  lines = List.filled_by(5, row => {
+    (start, filler, end) = if row == 2 { (">>-", "-", "-><") } else { ("   ", " ", "") }
+    "{start}{left[row]}{filler.repeat(gap)}{right[row]}{end}".char_list()
+  })
+
+  ["x:".char_list()] + lines
+}
+
+test "two choices that touch are read as if they didn't, or are reported" {
+  left = choice(each(0..=2), each(1..=2), each(".'", "++"))
+  right = choice(each(0..=2), each(1..=2), each(".'", "++"))
+  rules = rules_of(side_by_side(left, right, gap: 1))
+  expect not rules.is_empty()
+  expect_rules_or_report(side_by_side(left, right, gap: 0), rules)
 }

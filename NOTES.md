@@ -39,6 +39,8 @@
   of a corner's two tracks, and stands beside another corner, or one space from a corner or a `+`.
 - A `+` or `┼` crossing is refused as unclear if an arrow lands on it. So is a `+` crossing that's
   directly above another `+`.
+- So is a `+` crossing that touches a `+`, `.` or `'` which would be a turn or a word without it,
+  and a `.` directly above a `'` if both could be words.
 - Only the first fault of a broken diagram is reported, so its references are checked once it's
   mended. It has no rule, and its examples are "not checked".
 - A bar with something directly above or below it is no marker.

@@ -5,7 +5,7 @@
 import ./drawing { Drawing }
 import ./glyphs { Glyph }
 import ./grid { Heading, Position }
-import ./pieces { Pieces, four_ways, upright }
+import ./pieces { Pieces, arms_where, four_ways, level, upright }
 import ./problem { Problem }
 
 // Gives a flow to every run that a path could get to.
@@ -24,6 +24,7 @@ pub fn direct(edit track: Pieces, drawn: Drawing) {
 
   for at, piece in track {
     if piece.shape is :crossing { check_crossing(drawn.glyphs, at) }
+    check_touching(drawn.glyphs, track, at)
   }
 }
 
@@ -64,6 +65,31 @@ fn check_crossing(cells: Map<Position, Glyph>, at: Position) {
   if cells[at.step(:north)] == :arrow(:south) or cells[at.step(:south)] == :arrow(:north) {
     fail Problem { at, message: "can't tell if the arrow joins this track or crosses it" }
   }
+}
+
+// ASCII doesn't show whether two joints that touch are joined. This fails if neither needs the
+// other, and joining them makes a crossing, or makes track of both a `.` and a `'`.
+fn check_touching(cells: Map<Position, Glyph>, track: Pieces, at: Position) {
+  for side in Heading.all {
+    other = at.step(side)
+    if can_spare(cells, track, at, side)
+        and can_spare(cells, track, other, side.opposite())
+        and (track[at].shape is :crossing
+          or [at, other].all(cell => cells[cell].is_ascii_corner())) {
+      fail Problem {
+        at: other,
+        message: "can't tell if this joins the track that it touches. Move them apart, or quote it",
+      }
+    }
+  }
+}
+
+// Whether this is a joint that would still be a turn, or a word, without its arm on this side.
+fn can_spare(cells: Map<Position, Glyph>, track: Pieces, at: Position, side: Heading) -> Bool {
+  if cells[at] is not :joint(_) or not track[at].arms.has(side) { return false }
+
+  rest = arms_where(other => other != side and track[at].arms.has(other))
+  rest.has_turn() or (cells[at].is_ascii_corner() and rest == level)
 }
 
 // A cell of a run, and a way for that run to go.

@@ -123,9 +123,9 @@ test "a full stop that happens to be above a junction or an apostrophe isn't tak
 
 test "a crossing may touch the corners and junctions that need it" {
   picture = """
-    >>-+-a-{each("+", ".")}-----+-><
-       '-b-+-c---+
-           '--d--'
+    >>-+-a-{each("+-+", ". .")}-d-+-><
+       '-b-+-'   |
+           '--c--'
     """
   expect survey(picture) == "east east east east 2:8"
 }

@@ -22,6 +22,8 @@ pub fn Glyph.reaches(self, side: Heading) -> Bool {
   }
 }
 
+pub fn Glyph.is_ascii_corner(self) -> Bool { self is :joint(arms) and arms != four_ways }
+
 // These characters are track wherever they stand.
 pub table drawn_glyph(char: Char) -> Glyph? {
   '─'               => :line(level)

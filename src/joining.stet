@@ -19,8 +19,7 @@ pub fn join(drawn: Drawing) -> Pieces {
       }
     }
 
-    has_turn = (piece.arms.north or piece.arms.south) and (piece.arms.east or piece.arms.west)
-    if drawn.glyphs[at] is :joint(_) and not has_turn {
+    if drawn.glyphs[at] is :joint(_) and not piece.arms.has_turn() {
       fail Problem { at, message: "no track turns here. If this is a word, put it in quotes" }
     }
   }
@@ -80,6 +79,6 @@ fn meets_joint(cells: Map<Position, Glyph>, at: Position, side: Heading) -> Bool
   other = cells.get(at.step(side)) else return false
 
   // `''` is the end of one branch and the start of the next.
-  are_corners = [cells[at], other].all(glyph => glyph is :joint(arms) and arms != four_ways)
+  are_corners = [cells[at], other].all(glyph => glyph.is_ascii_corner())
   other.reaches(side.opposite()) and not (are_corners and side.is_level())
 }

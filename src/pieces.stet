@@ -21,6 +21,8 @@ pub fn Arms.has(self, side: Heading) -> Bool {
   }
 }
 
+pub fn Arms.has_turn(self) -> Bool { (@north or @south) and (@east or @west) }
+
 // A path can go straight over a piece of any shape. The shape says where it can turn.
 pub type Shape =
   | junction                 // from any arm to any other

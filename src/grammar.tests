@@ -81,3 +81,9 @@ test "a long part that's needed twice gets its own rule" {
     x#1 ::= "a" "b" "c" "d" "e" "f" "g" "h" "i"
     """
 }
+
+test "a name isn't mistaken for a repeat, a placeholder or a helper" {
+  expect spelled(">>-[a*]--[item(s)]--[x#1]--[c#]-><") == `x ::= a\* item\(s\) x\#1 c#`
+  track = route.follow(drawing.scan(Grid(0, [">>-<e>-><"])))
+  expect rules_for("<e>", track)[0].spelling() == `\<e\> ::= <e>`
+}

@@ -150,3 +150,28 @@ test "the printed rules allow just what was sketched, and each missing box is re
     expect allow_the_same(printed(rules, name), sketched(sketch, name))
   }
 }
+
+// The diagram that a token names, or none if a reader would take some of it for notation.
+fn name_in(token: Str) -> Text? {
+  var name = "", unread = token.char_list().reversed()
+  while unread.pop() is some(char) {
+    is_helper = char == '#' and unread.last()?.is_digit() == true
+    if is_helper or `"<>()|?*+`.chars.has(char) { return none }
+    name.push_char(if char == '\\' { try unread.pop() } else { char })
+  }
+
+  name
+}
+
+test "any name can be read back from its rule, and from a rule that has its box" {
+  sign = Char(u8(each(0x21..0x7f)))
+  name = each("{sign}a", "a{sign}", "a{sign}1", "a\\{sign}")
+  diagrams = manual.parse("{name}:\n>>─┤ {name} ├─><").diagrams
+  own = report.rules(manual.parse("{name}:\n>>─><").diagrams)
+  expect own.strip_suffix(" ::= ()\n") is some(token) and name_in(token) == name
+
+  // The other signs can't stand in a box.
+  if sign is not '"' | '<' | '>' | '[' | '|' {
+    expect report.rules(diagrams).words().map(token => name_in(token)) == [name, "::=", name]
+  }
+}

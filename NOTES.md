@@ -63,5 +63,6 @@
   with all those visits on it.
 - The furthest point is on a path that consumed the most words, at the next fork, word, box or end.
 - In a rule, `?` is optional, `*` is any number, `+` is at least one and `()` is nothing. A long
-  part that would be written twice gets a rule of its own, such as `copy#1`.
+  part that would be written twice gets a rule of its own, such as `copy#1`. A sign in a name gets
+  a backslash if it could be read as notation, as in `item\(s\)`.
 - Columns are counted as on a screen, with tab stops 8 apart.

@@ -1,6 +1,7 @@
 // Turns a route into grammar rules, by state elimination. The route becomes a graph with an
 // expression on each edge, whose vertices are removed until only the start and the end are left.
 import graph
+import ./drawing { Label }
 import ./expression { Expression, empty }
 import ./route { Route, Stretch }
 
@@ -13,10 +14,30 @@ pub data Rule { name: Text, body: Expression }
 pub fn Rule.spelling(self) -> Text { "{@name} ::= {@body.spelling()}" }
 
 // The diagram's own rule comes first.
-pub fn rules_for(name: Str, route: Route) -> List<Rule> {
+pub fn rules_for(diagram: Str, route: Route) -> List<Rule> {
+  name = rule_name(diagram)
   var reduction = Reduction.new(name, route)
   reduction.reduce()
   [Rule { name, body: reduction.vertices[0].outgoing.value_at(0) }] + reduction.helpers
+}
+
+// A backslash keeps a sign in a diagram's name from being read as notation, or as a helper's
+// number.
+fn rule_name(diagram: Str) -> Text {
+  var name = ""
+  chars = diagram.char_list()
+  for at, char in chars {
+    is_notation = char is '"' | '<' | '>' | '(' | ')' | '|' | '?' | '*' | '+' | '\\'
+    if is_notation or (char == '#' and chars.get(at + 1) is some('0'..='9')) { name.push('\\') }
+    name.push_char(char)
+  }
+
+  name
+}
+
+fn expression_for(label: Label) -> Expression {
+  :reference(diagram) = label.symbol else return :symbol(label.symbol, label.at)
+  :symbol(:reference(rule_name(diagram)), label.at)
 }
 
 // An edge from a vertex to itself is kept in `around`, and not with the others.
@@ -43,7 +64,7 @@ fn Reduction.new(name: Str, route: Route) -> Reduction {
       for landing in next { reduction.connect(hubs[next], landing, empty()) }
     }
 
-    symbol = stretch.label.map(label => Expression.symbol(label.symbol, label.at))
+    symbol = stretch.label.map(label => expression_for(label))
     reduction.connect(index, hubs[next], symbol else empty())
   }
 

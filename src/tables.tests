@@ -121,5 +121,5 @@ test "a damaged drawing that's nearly a table is still reported" {
 test "a name that begins with a bar is still a name outside a table" {
   above = each("", "|---|\n", "| a |\n| b |\n", "| a |\n|---|\n")
   parsed = manual.parse("{above}|x:\n>>-A-><")
-  expect report.rules(parsed.diagrams) == "|x ::= \"A\"\n"
+  expect report.rules(parsed.diagrams) == "\\|x ::= \"A\"\n"
 }

@@ -53,3 +53,7 @@ test "a box with half a frame is reported" {
   expect complaint(["   ┌───┐", ">>─┤ x ├─><"]) == "1:4: no track joins this from below"
   expect complaint([">>─┤ x ├─><", "   └───┘"]) == "2:4: no track joins this from above"
 }
+
+test "a zero-width space doesn't move the track after it" {
+  expect complaint([">>-+-a\u{200b}b-+-><", "   '-cd-'"]) == ""
+}

@@ -65,4 +65,5 @@
 - In a rule, `?` is optional, `*` is any number, `+` is at least one and `()` is nothing. A long
   part that would be written twice gets a rule of its own, such as `copy#1`. A sign in a name gets
   a backslash if it could be read as notation, as in `item\(s\)`.
-- Columns are counted as on a screen, with tab stops 8 apart.
+- Columns are counted as on a screen, with tab stops 8 apart. A control character or a direction
+  mark takes one column, and is shown as `�`.

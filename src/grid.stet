@@ -53,10 +53,20 @@ fn cells_of(line: Str) -> List<Cell> {
       continue
     }
 
+    // What takes no column belongs to the character before it. A control character is shown as �.
+    width = unicode.display_width(grapheme)
+    if width == 0 and not char.is_unsafe_to_print() {
+      if edit cells.last_where(cell => not cell.text.is_empty()) is some(before) {
+        before.text.add(grapheme)
+      }
+
+      continue
+    }
+
     // Text that's copied from a web page often has no-break spaces.
     seen_as = if unicode.trim(grapheme).is_empty() { ' ' } else { char }
     cells.push(Cell { char: seen_as, text: grapheme })
-    for _ in 1..unicode.display_width(grapheme) { cells.push(Cell { char: seen_as, text: "" }) }
+    for _ in 1..width { cells.push(Cell { char: seen_as, text: "" }) }
   }
 
   while cells.last() is some(last) and last.char == ' ' { _ = cells.pop() }

@@ -54,3 +54,9 @@ test "a left-recursive box is marked only if the path goes through it" {
   expect traced(picture, "a") == ">>#+-[x]--b-+#><\n   '#a######'"
   expect traced(picture, "a b") == ">>#+#[x]##b#+#><\n   '#a######'"
 }
+
+test "a bar at the start gains no arm" { expect traced("├─a─┤", "a") == "┝━a━┥" }
+
+test "a stop on the right half of a wide character doesn't move the rest of its row" {
+  expect traced(">>─┬─a──────┬─><\n   ╰─日本,─<╯", "a , q") == ">>━┯━a━━━━━━┱─><\n   ╰─日✗ ,━<┛"
+}

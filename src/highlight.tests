@@ -60,3 +60,15 @@ test "a bar at the start gains no arm" { expect traced("├─a─┤", "a") == 
 test "a stop on the right half of a wide character doesn't move the rest of its row" {
   expect traced(">>─┬─a──────┬─><\n   ╰─日本,─<╯", "a , q") == ">>━┯━a━━━━━━┱─><\n   ╰─日✗ ,━<┛"
 }
+
+test "a stop is marked once and every row keeps its width, wherever the example stops" {
+  word = each("b", "日", "日本", "e\u{301}", "👍🏽")
+  gap = each("", " ", "─")
+  labels = "{word},{word}{gap};{word}"
+  picture = ">>─┬─{labels}──┬─><\n   ╰─{labels}─<╯"
+  sentence = [word, ",", word, ";", word, word, ";", word, ",", word]
+  shown = traced(picture, sentence[..each(0..=10)].join(" ") + " q")
+  expect shown.count("✗") == 1
+  expect shown.lines().map(line => unicode.display_width(line))
+    == picture.lines().map(line => unicode.display_width(line))
+}

@@ -189,8 +189,7 @@ fn expect_heavy_path(sketch: Sketch, picture: Picture) {
     } else {
       for side in Heading.all {
         is_taken = sketch.arms[at].has(side) and picture.inked.has(at.step(side))
-        is_way_in = side is :west and at.column == 0  // A path comes into a ├ marker from outside.
-        expect with_heavy_arm(side).chars.has(shown) == (is_taken or is_way_in)
+        expect with_heavy_arm(side).chars.has(shown) == is_taken
         expect with_light_arm(side).chars.has(shown) == (arms.has(side) and not is_taken)
       }
     }

@@ -30,9 +30,11 @@ pub fn draw(diagram: Diagram, path: Set<Pose>, stop: Position?, has_color: Bool)
     for row in grid.top..grid.bottom() {
       var inked = List<(Ink, Text)>()
       for column, cell in grid.row(row) {
+        if cell.text.is_empty() { continue }  // This is the right half of a wide character.
+
         at = Position { row, column }
         arms = arms_taken(path, at)
-        if at == stop {
+        if stop is some(place) and covers(cell, at, place) {
           inked.push((:stopped, stop_mark(grid, cell)))
         } else if arms == Arms {} {
           inked.push((:plain, cell.text))
@@ -46,6 +48,11 @@ pub fn draw(diagram: Diagram, path: Set<Pose>, stop: Position?, has_color: Bool)
   }
 
   lines
+}
+
+// Whether the character in the cell at `at` is drawn over this place.
+fn covers(cell: Cell, at: Position, place: Position) -> Bool {
+  place == at or at < place < at.right(unicode.display_width(cell.text))
 }
 
 // It's as wide as the character that it covers.
@@ -69,12 +76,16 @@ fn label_cells(diagram: Diagram) -> Set<Position> {
 
 // The sides by which the path comes into a cell or goes out of it.
 fn arms_taken(path: Set<Pose>, at: Position) -> Arms {
-  if not Heading.all.any(heading => path.has(Pose { at, heading })) { return Arms {} }
+  if not goes_over(path, at) { return Arms {} }
 
   arms_where(side => {
-    path.has(Pose { at, heading: side.opposite() })
-      or path.has(Pose { at: at.step(side), heading: side })
+    comes_in = path.has(Pose { at, heading: side.opposite() }) and goes_over(path, at.step(side))
+    comes_in or path.has(Pose { at: at.step(side), heading: side })
   })
+}
+
+fn goes_over(path: Set<Pose>, at: Position) -> Bool {
+  Heading.all.any(heading => path.has(Pose { at, heading }))
 }
 
 fn heavy(cell: Cell, taken: Arms) -> Text {

@@ -64,6 +64,10 @@ test "a diagram needs a name of its own" {
   expect problems("a:\n>>-><\na:\n>>-><") == ["4:1: there's already a diagram named a"]
 }
 
+test "the second drawing of a duplicate isn't told to take a name" {
+  expect problems("a:\n>>-><\na:\n>>-->\n\n>--><") == ["4:1: there's already a diagram named a"]
+}
+
 test "the example of a nameless diagram isn't given to the one before" {
   expect parse("a:\n>>-><\n\n>>-b-><\nexample: b").examples[0].diagram is none
 }

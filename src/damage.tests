@@ -156,3 +156,20 @@ test "a slip in any drawing of a long diagram is reported, and nothing is read f
     }
   }
 }
+
+test "a diagram with no name of its own is reported once, however many drawings it has" {
+  above: List<Text> = each([], ["x:", ">>-><", ""], ["x:", ">>-><", "x:"])
+  joins = each(0..4)
+  is_ascii = each(true, false)
+  var lines = copy above
+  for index in 0..=joins {
+    start = if index == 0 { ">>" } else { ">" }
+    end = if index == joins { "><" } else { ">" }
+    lines += in_style(Sketch { start, word: "A", end, shape: :loop_above }.lines() + [""], is_ascii)
+  }
+
+  parsed = parse(lines + closing)
+  expect parsed.problems.map(problem => problem.at.row) == [above.size]
+  expect not report.rules(parsed.diagrams).contains("\"A\"")
+  expect parsed.examples is [example] and example.diagram is none
+}

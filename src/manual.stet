@@ -51,6 +51,7 @@ fn gather(text: Str) -> Manual {
   var manual = Manual { diagrams: Map(), examples: [], problems: [] }
   var heading: Text? = none, current: Text? = none
   var first_text_row: Int? = none  // of the names and prose since the last drawing
+  var is_refused = false           // whether the last diagram had no name of its own
   for block in blocks.split(text) {
     name_above = heading.take()
     match block {
@@ -66,8 +67,9 @@ fn gather(text: Str) -> Manual {
           edit diagram = manual.diagrams[name]
           diagram.drawings.push(grid)
           diagram.stray_row = diagram.stray_row else text_above
-        } else {
+        } else if not (is_refused and name_above is none and is_continuation(grid)) {
           current = manual.begin_diagram(name_above, grid)
+          is_refused = current is none
         }
       }
       :prose(row) => first_text_row = first_text_row else row

@@ -4,6 +4,16 @@
 - Rule 10 has one exception. `Example:` ends in a colon, but it's the empty example, and is checked
   even if a table follows it. Should it be prose there? Then adding a table after an empty example
   would take that example's verdict away.
+- A sound `|--KB--|` with a sentence directly above or below both its bars has no marker, so it's
+  prose. Nothing is reported, and its examples go to the diagram before. Should it be reported? Some
+  prose would then be too, such as a ruler in a figure.
+- `"+="` on a track matches only `"+="` in an example, quotes and all, since a bare `+=` is the two
+  words `+` and `=`. So do `":="` and `"--color="`. Should a quoted word match the bare text too?
+- Rule 5 covers only the diagrams that can be read. Should the boxes of a broken, nameless or
+  duplicate diagram be checked too? The exit code is 1 either way.
+- A track with no arrow may continue one track round a bend, and also be a branch of another that
+  runs the opposite way. Whichever is found first gives it its direction, so such a drawing can read
+  differently upside down. Should it be refused until it has an arrow?
 
 ## Rules that must always hold
 1. A path never reverses at a junction.
@@ -31,6 +41,7 @@
 - An upright with no arrow can be taken either way, and joins every branch that meets it.
 - A branch with no arrow keeps the heading of the track that it leaves, so a branch of a return loop
   runs right to left. A track that can only be entered from the right runs left.
+- A loop's return with no arrow runs against the track that it leaves, even if that one runs left.
 - Level track that could still be taken in both directions is refused as unclear. That can happen if
   a track with no arrow is entered only in its middle.
 - Everything in a drawing's paragraph has to lie on a path from the start to the end. One space
@@ -54,11 +65,11 @@
   be accepted, but the exit code is 1. So it is for a manual with no diagram.
 - In ASCII, one hyphen between letters or digits is part of a word. Two words need `--` or a space.
 - Words and names are case-sensitive. A space in a name is the same as a hyphen. Of two diagrams
-  with one name, the second is reported and not used.
+  with one name, the second is reported, once, and not used.
 - `,` `;` `(` `)` and `=` are words of their own, except in double quotes or in a comparison such as
   `<=`. A placeholder matches one whole word, even a keyword, but not such bare punctuation.
-- An example is one line, and may be numbered, as in `Example 2:`. With no words after the colon,
-  it's the empty example.
+- An example is one line, and may be numbered, as in `Example 2:`. `example` and `of` may be in any
+  case. With no words after the colon, it's the empty example.
 - If several paths would do, one is shown. A diagram that's visited several times is drawn once,
   with all those visits on it.
 - The furthest point is on a path that consumed the most words, at the next fork, word, box or end.

@@ -27,7 +27,8 @@ rejected: BACKUP a, b TO CLOUD
 In ASCII the path is `#` and the stop is `X`. A terminal gets color too (`--color on|off|auto`).
 Broken drawings and missing diagrams go to standard error, as `FILE:LINE:COLUMN: message`. The exit
 code is 0 if all is well, 1 for such a problem or an example that isn't accepted, 2 for a wrong
-command line or an unreadable file, and 3 if output was lost.
+command line or an unreadable file, 3 if output was lost, and 141 if its pipe was closed. An example
+that begins with a hyphen has to be joined to its option, as in `--example=--all`.
 
 ## Writing a manual
 
@@ -57,8 +58,11 @@ example: LIST -l a.txt, "my notes"
 | a crossing | `+` or `-\|-` | `┼` or `─│─` |
 
 ASCII's markers and arrows work with box-drawing characters too, and a box may have a top and a
-bottom. A branch runs left to right, so **a return loop needs an arrow**, unless its curves allow
-only one way round. A curve that's set into a line can be taken only as it bends:
+bottom. The track after the start marker sets the style, so after `>>-` a word such as `--all` has
+to be quoted, and after `>>─` it needn't be.
+
+A branch runs left to right, so **a return loop needs an arrow**, unless its curves allow only one
+way round. A curve that's set into a line can be taken only as it bends:
 
 ```text
 curves:
@@ -69,6 +73,8 @@ example: b c d c
 ```
 
 **A lone `<` or `>` on a track is an arrow,** so an operator has to be quoted, as in `"<"`.
+It's lone unless it touches a `<`, `=` or `>` that's no part of a placeholder. So `"->"`, `"2>&1"`
+and `"2>"<file>` need their quotes too.
 
 **A table is prose,** wherever it stands and whatever its cells hold. A paragraph of two lines or
 more is a table if every line begins with `|` in the same column, and its second line has only `|`,
@@ -87,6 +93,7 @@ only if it's first or last on its line and has nothing directly above or below i
 Some damage still can't be told from prose, and isn't reported. Such a diagram gets no rule, and its
 examples go to the diagram before it:
 - A diagram of one or two drawings that has lost both its start and its end.
+- A drawing with a bar at each end, if a line of prose runs directly above or below both of them.
 - A drawing that has only a bar left, if it isn't under a name, or if the slip has moved that bar
   directly above or below a branch.
 - A drawing that's so damaged that it's a table, such as `|--KB--|` directly over `|------|`.
@@ -96,7 +103,8 @@ join that it leaves open, as in "no drawing carries on from here". If it's the f
 to carry on from the diagram before, which is the one that's reported.
 
 A slip isn't reported if what's left is a sound drawing of something else. A loop that has lost its
-only arrow may be a branch, and a stray character between two corners may join them.
+only arrow may be a branch, and a stray character between two corners may join them. `[name` is a
+word, and two corners that are drawn as `++` are joined.
 
 ## Prose that's taken for a drawing
 
@@ -126,9 +134,9 @@ checked against the diagram before it.
 The proofs begin once a drawing's characters have been read as pieces of track and labels, and they
 end at an example's verdict. Proved for every input:
 - A drawing that isn't refused gets a route with every path over its pieces from the start to the
-  end, and no other. No path reverses, skips a cell, or turns on a crossing. Before the last cell,
-  the route has a word, placeholder or box just where a path comes onto one (src/route.stet,
-  src/walks.stet).
+  end, and no other. No path turns straight back, skips a cell, or turns on a crossing. Before the
+  last cell, the route has a word, placeholder or box just where a path comes onto one
+  (src/route.stet, src/walks.stet).
 - A diagram is either broken, or is the routes of all the drawings that were found for it, joined in
   order (src/manual.stet).
 - An example is accepted if a complete path through those routes, and through the diagrams in their
@@ -137,11 +145,13 @@ end at an example's verdict. Proved for every input:
   src/journey.stet, src/paths.stet).
 - The search for that path always ends, whatever empty loops or recursion there are, after a number
   of states that's polynomial in the sizes of the diagrams and the example (src/chart.stet).
-- Every box on a diagram's paths that names a missing diagram gets an entry in the list of problems
-  (src/manual.stet).
+- In a diagram that isn't broken, every box that names a missing diagram has a problem listed at its
+  place (src/manual.stet). Its wording, and that no other box has one, are only tested.
 
-The proofs use the code's own two tests of which turns a piece allows and whether a word matches.
-They don't say that a sound drawing is never refused, or that the program never crashes.
+The proofs use the code's own two tests of which turns a piece allows and whether a word matches. So
+it's only tested that a path obeys the arrows and curves, and never backs from the end of one branch
+into another. Nor is it proved that a sound drawing is never refused, or that the program never
+crashes.
 
 Checked on every run: that a drawing has no loose end, no track that's off every path, and no level
 track that can be taken in both directions.
@@ -155,6 +165,8 @@ the furthest point, the printing and the exit code, and that all the steps but t
 | src/sketched_rules.tests | random manuals with branches, nested loops, boxes and long diagrams | only missing diagrams are reported, and each printed rule allows just what was drawn, at any length |
 | src/sketched_examples.tests | examples of up to seven words in those | a model's verdict and expected words, and one path highlighted, up to the end or the furthest point |
 | src/sketched_damage.tests | those manuals, with one of ten kinds of damage inside the track | a report and no rule, or the same rules if it's harmless |
+| src/sketched_damage.tests | those manuals with arrows added | the same rules |
+| src/sketched_damage.tests | a `.` or `'` as a word on their track, and two choices that touch | the right rules, or a report |
 | src/ladder.tests | random tangles with crossings | a model's verdicts and rules, and no crash when they're smudged |
 | src/damage.tests | a slip at either end of a drawing, or stray lines between two | a report |
 | src/tables.tests | random tables, added to a manual | no change |

@@ -337,3 +337,80 @@ test "one line of bars and hyphens is a drawing" with scenarios {
   stdout = "{copying_rule}nothing ::= ()\n\nno examples\n"
   expect_result("{copying}nothing:\n|------|\n", CommandResult { stdout })
 }
+
+const listing = "ls:\n>>-ls--\"--color=auto\"-><\n\n"
+
+test "a quoted option accepts the same text in an example" with scenarios {
+  stdout = """
+    ls ::= "ls" "--color" "=" "auto"
+
+    accepted (line 4): ls --color=auto
+      ls:
+        >>#ls##"--color=auto"#><
+
+    1 example: 1 accepted
+
+    """
+  expect_result("{listing}example: ls --color=auto\n", CommandResult { stdout })
+}
+
+test "a stop is marked before a quoted option, or on one of its later words" with scenarios {
+  text = "{listing}example: ls --color=never\nexample: ls --colour=auto\n"
+  stdout = """
+    ls ::= "ls" "--color" "=" "auto"
+
+    rejected (line 4): ls --color=never
+      stopped at word 4, "never": expected "auto"
+      ls:
+        >>#ls##"--color=Xuto"-><
+
+    rejected (line 5): ls --colour=auto
+      stopped at word 2, "--colour": expected "--color"
+      ls:
+        >>#ls#X"--color=auto"-><
+
+    2 examples: 2 rejected
+
+    """
+  expect_result(text, CommandResult { exit_code: 1, stdout })
+}
+
+test "a quoted operator matches the bare one, and not one that the example quotes" with scenarios {
+  text = "set:\n►►─SET──<v>──\"+=\"──<n>─►◄\n\nexample: SET a += 1\nexample: SET a \"+=\" 1\n"
+  stdout = """
+    set ::= "SET" <v> "+" "=" <n>
+
+    accepted (line 4): SET a += 1
+      set:
+        ►►━SET━━<v>━━"+="━━<n>━►◄
+
+    rejected (line 5): SET a "+=" 1
+      stopped at word 3, "+=": expected "+"
+      set:
+        ►►━SET━━<v>━✗"+="──<n>─►◄
+
+    2 examples: 1 accepted, 1 rejected
+
+    """
+  expect_result(text, CommandResult { exit_code: 1, stdout })
+}
+
+test "quoted text is only words, and is just one if it's empty or has a space" with scenarios {
+  text = """
+    test:
+    >>-"COUNT(*)"--"<="--"<n>,[m]"--"read only"--""-><
+
+    example: COUNT(*) <= <n>,[m] "read only" ""
+    """
+  stdout = """
+    test ::= "COUNT" "(" "*" ")" "<=" "<n>" "," "[m]" "read only" ""
+
+    accepted (line 4): COUNT(*) <= <n>,[m] "read only" ""
+      test:
+        >>#"COUNT(*)"##"<="##"<n>,[m]"##"read only"##""#><
+
+    1 example: 1 accepted
+
+    """
+  expect_result(text, CommandResult { stdout })
+}

@@ -8,18 +8,15 @@ import ./manual { Example }
 import ./report
 import ./sketches { Depth, Mark, Sketch, pick, text_of, toward }
 
-// The head of a path. `boxes` has the last cell of each box that it's in.
-data Walker { at: Position, boxes: List<Position> = [], consumed: Int = 0 }
+// The head of a path. `boxes` has the last cell of each box that it's in. It waits in front of a
+// phrase until it has all the words, and `matched` counts those that it has so far.
+data Walker { at: Position, boxes: List<Position> = [], consumed: Int = 0, matched: Int = 0 }
 
 // A way for a walker to go on, and the cells that this adds to its path.
 data Step { walker: Walker, cells: List<Position> }
 
-fn takes(mark: Mark, word: Str) -> Bool {
-  match mark {
-    :a | :b | :comma => word == mark.ascii
-    :placeholder => word != ","
-    :x | :y | :framed_y | :z => false
-  }
+fn takes(symbol: Str, word: Str) -> Bool {
+  if symbol == Mark.placeholder.spelling { word != "," } else { symbol == "\"{word}\"" }
 }
 
 data Trial { sketch: read Sketch, words: [Text] }
@@ -45,9 +42,24 @@ fn Trial.steps(self, from: Walker) -> List<Step> {
       }
     }
 
-    if not takes(mark, try @words.get(from.consumed)) { return none }
-    Step { walker: Walker { ..past, consumed: from.consumed + 1 }, cells }
+    if not takes(mark.symbols()[from.matched], try @words.get(from.consumed)) { return none }
+
+    (consumed, matched) = (from.consumed + 1, from.matched + 1)
+    if matched == mark.symbols().size {
+      return Step { walker: Walker { ..past, consumed, matched: 0 }, cells }
+    }
+
+    // It has come in over a quote, and read from the left as far as the next word.
+    walker = Walker { ..from, consumed, matched }
+    Step { walker, cells: cells.filter(at => at == cells[0] or at <= @shown_at(walker)) }
   })
+}
+
+// Each word of a phrase is one cell wide, and so is its opening quote.
+fn Trial.shown_at(self, walker: Walker) -> Position {
+  if walker.matched == 0 { return walker.at }
+
+  cells_after(walker.at, @sketch.links[walker.at][0].to).sorted()[1 + walker.matched]
 }
 
 fn cells_after(from: Position, last: Position) -> List<Position> {
@@ -73,19 +85,22 @@ fn Trial.is_accepted(self) -> Bool {
   @walkers().any(walker => @is_at_end(walker) and walker.consumed == @words.size)
 }
 
-// The marks that the furthest paths have come to, in reading order.
-fn Trial.next_marks(self) -> List<Mark> {
-  cells = @furthest_walkers().map(walker => walker.at).sorted()
-  cells.filter_map(at => @sketch.links_from(at).first()?.mark)
+// The symbols that the furthest paths have come to, in reading order.
+fn Trial.next_symbols(self) -> List<Text> {
+  places = @furthest_walkers().map(walker => (walker.at, walker.matched)).sorted()
+  places.filter_map(((at, matched)) => {
+    mark = try @sketch.links_from(at).first()?.mark
+    mark.symbols()[matched]
+  })
 }
 
 fn Trial.explanation(self) -> Text {
   var expected = List<Text>()
-  for mark in @next_marks() {
-    if mark is :z {
+  for symbol in @next_symbols() {
+    if symbol == "z" {
       expected.push_unique("z (which is missing or broken)")
-    } else if not @sketch.starts.has(mark.spelling) {
-      expected.push_unique(mark.spelling)
+    } else if not @sketch.starts.has(symbol) {
+      expected.push_unique(symbol)
     }
   }
 
@@ -212,7 +227,9 @@ fn Trial.expect_paragraph(self, paragraph: Str, manual_text: Str) {
     expect picture.stops.is_empty() and tours.any(tour => @is_at_end(tour.walker))
   } else {
     expect tours.any(
-      tour => picture.stops == [tour.walker.at] and @is_halt(tour.walker) and not tour.has_halted
+      tour => picture.stops == [@shown_at(tour.walker)]
+        and @is_halt(tour.walker)
+        and not tour.has_halted
     )
   }
 }
@@ -238,8 +255,8 @@ test "an example's verdict, track, furthest point and expected words are the mod
   while begun.size < max_words {
     for word in vocabulary { examples.push(begun + [word]) }
     trial = Trial { sketch, words: begun }
-    marks = trial.next_marks()
-    fitting = vocabulary.filter(word => marks.any(mark => takes(mark, word)))
+    symbols = trial.next_symbols()
+    fitting = vocabulary.filter(word => symbols.any(symbol => takes(symbol, word)))
     if fitting.is_empty() or trial.walkers().size > max_walkers { break }
     begun.push(pick(edit rng, fitting))
   }

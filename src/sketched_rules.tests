@@ -24,13 +24,16 @@ fn Automaton.add_edge(edit self, from: Int, take symbol: Text? = none) -> Int {
 fn sketched(sketch: Sketch, name: Str) -> Automaton {
   cells = graph.reachable([sketch.starts[name]], at => sketch.links_from(at).map(link => link.to))
   var automaton = Automaton { edges: [[Edge { to: 2 }], []] }
-  for at in cells {
-    edges = sketch.links_from(at).map(link => Edge {
-      to: 2 + (cells.position(link.to) else panic("it was reached")),
-      symbol: link.mark.map(mark => "{mark.spelling}"),
-    })
+  automaton.edges.grow_by(cells.size, [])
+  for index, at in cells.keys() {
+    if sketch.links_from(at).is_empty() { automaton.edges[2 + index].push(Edge { to: 1 }) }
 
-    automaton.edges.push(if edges.is_empty() { [Edge { to: 1 }] } else { edges })
+    for link in sketch.links_from(at) {
+      var state = 2 + index
+      for symbol in link.mark?.symbols() else [] { state = automaton.add_edge(state, symbol) }
+      to = 2 + (cells.position(link.to) else panic("it was reached"))
+      automaton.edges[state].push(Edge { to })
+    }
   }
 
   automaton
@@ -107,8 +110,9 @@ fn Automaton.after(self, states: [Int], symbol: Str) -> List<Int> {
 
 // This is exact, for sentences of any length.
 fn allow_the_same(one: Automaton, other: Automaton) -> Bool {
+  symbols = Mark.all.flat_map(mark => mark.symbols())
   pairs = graph.reachable([(one.closure([0]), other.closure([0]))], ((left, right)) => {
-    Mark.all.map(mark => (one.after(left, mark.spelling), other.after(right, mark.spelling)))
+    symbols.map(symbol => (one.after(left, symbol), other.after(right, symbol)))
   })
 
   pairs.all(((left, right)) => left.has(1) == right.has(1))

@@ -9,12 +9,16 @@ pub table Mark | spelling: Str | ascii: Str | drawn: Str {
   a            | `"a"`         | "a"        | "a"
   b            | `"b-2"`       | "b-2"      | `"b-2"`
   comma        | `","`         | ","        | ","
+  phrase       | `"a" "," "A"` | `"a,A"`    | `"a,A"`
   placeholder  | "<w>"         | "<w>"      | "<w>"
   x            | "x"           | "[x]"      | "│ x │"
   y            | "y"           | "| y |"    | "[y]"
   framed_y     | "y"           | "| y |"    | "┤ y ├"
   z            | "z"           | "[z]"      | "┤ z ├"
 }
+
+// How a rule spells each of the mark's symbols. Only a phrase has more than one.
+pub fn Mark.symbols(self) -> List<Text> { @spelling.words().map(symbol => "{symbol}") }
 
 // The tracks beside a main one are branches, or else are returns that are shown in one of three
 // ways.
@@ -104,7 +108,7 @@ fn random_leaf(edit rng: Rng, diagram: Str) -> Part {
     4 => :mark(:z)
     5..=8 if diagram == "x" => :mark(pick(edit rng, [Mark.y, :framed_y]))
     5..=7 => :pair(:mark(:a), :mark(:x))
-    else => :mark(pick(edit rng, [Mark.a, :b, :comma, :placeholder]))
+    else => :mark(pick(edit rng, [Mark.a, :b, :comma, :phrase, :placeholder]))
   }
 }
 

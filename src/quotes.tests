@@ -1,0 +1,94 @@
+// Quotes random text on every kind of track, and writes the same text bare in an example.
+import random
+import unicode
+import ./journey { Railway }
+import ./manual { Example }
+import ./report
+import ./sketches { pick }
+import ./words
+
+// Punctuation, and what would be a placeholder, a box or track if it weren't quoted.
+const scraps = `a b2 = = , ; ( ) ! : * < > <n> [x] [ ] | - -- + . ' V ^ >< ─ ┤x├ ► ═ 日本 👍🏽`
+
+fn random_text(seed: u32) -> Text {
+  var rng = random.new(seed), text = ""
+  for _ in 0..=rng.below(6) { text.add(pick(edit rng, scraps.words().list())) }
+  text
+}
+
+// The words that an example needs on either side of the text, and the diagram's rule.
+table Track | around: Str | rule: Str {
+  main      | ""          | "_"
+  branch    | ""          | `"GO" | _`
+  back      | "GO"        | `"GO" (_ "GO")*`
+}
+
+// The quoted text is on the last row, and begins in the column `text_column`.
+fn Track.picture(self, text: Str, is_ascii: Bool) -> Text {
+  (line, fork, left, right) = if is_ascii { ("-", "+", "'", "'") } else { ("─", "┬", "╰", "╯") }
+  if self is :main { return ">>{line.repeat(3)}\"{text}\"{line}><" }
+
+  arrow = if self is :back { "<" } else { line }
+  ">>{line}{fork}{line}GO{line.repeat(unicode.display_width(text) + 3)}{fork}{line}><\n"
+    + "   {left}{line}\"{text}\"{line}{arrow}{line}{right}"
+}
+
+const text_column = 6
+
+fn paragraph(picture: Str, example: Str) -> Text {
+  parsed = manual.parse("x:\n{picture}")
+  expect parsed.problems.is_empty()
+  given = Example { row: none, diagram: "x", text: example }
+  report.check(parsed.diagrams, Railway(parsed.diagrams), given, has_color: false).1
+}
+
+fn expect_accepted(text: Str, is_ascii: Bool) {
+  spelled = words.split(text).map(word => "\"{word.text}\"").join(" ")
+  for track in Track.all {
+    picture = track.picture(text, is_ascii)
+    shown = paragraph(picture, "{track.around} {text} {track.around}")
+    expect shown.starts_with("\naccepted") and shown.contains("\"{text}\"")
+    expect report.rules(manual.parse("x:\n{picture}").diagrams)
+      == "x ::= {track.rule.replace("_", spelled)}\n"
+  }
+}
+
+test "quoted text accepts the same text, and its rule has the same words" (
+  seed: u32,
+  is_ascii: Bool,
+) {
+  expect_accepted(random_text(seed), is_ascii)
+}
+
+test "an example that leaves quoted text is stopped at the word that it lacks" (
+  seed: u32,
+  track: Track,
+  is_ascii: Bool,
+  runs_out: Bool,
+) {
+  text = random_text(seed)
+  texts = words.split(text).map(word => word.text)
+  for index, lacking in texts {
+    example = "{track.around} {texts[..index].join(" ")} {if runs_out { "" } else { "other" }}"
+    shown = paragraph(track.picture(text, is_ascii), example)
+    lines = shown.lines()
+    expect lines[1].starts_with("rejected") and lines[2].contains("\"{lacking}\"")
+    if index == 0 { continue }
+
+    expect lines[2].ends_with(": expected \"{lacking}\"")
+    row = lines[lines.size - 1].trim_prefix("    ")
+    (before_stop, _) = row.cut_text(if is_ascii { "X" } else { "✗" })
+    matched = texts[..index].join("")
+    expect before_stop.ends_with("\"{matched}")
+    expect unicode.display_width(before_stop) == text_column + unicode.display_width(matched)
+  }
+}
+
+test "quoted text with a space in it is one word" (seed: u32, track: Track, is_ascii: Bool) {
+  scrap = random_text(seed)
+  for text in ["{scrap} {scrap}", " {scrap}", "{scrap} ", "{scrap}\u{a0}{scrap}"] {
+    picture = track.picture(text, is_ascii)
+    expect paragraph(picture, "{track.around} \"{text}\" {track.around}").starts_with("\naccepted")
+    expect paragraph(picture, "{track.around} {text} {track.around}").starts_with("\nrejected")
+  }
+}

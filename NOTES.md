@@ -7,8 +7,6 @@
 - A sound `|--KB--|` with a sentence directly above or below both its bars has no marker, so it's
   prose. Nothing is reported, and its examples go to the diagram before. Should it be reported? Some
   prose would then be too, such as a ruler in a figure.
-- `"+="` on a track matches only `"+="` in an example, quotes and all, since a bare `+=` is the two
-  words `+` and `=`. So do `":="` and `"--color="`. Should a quoted word match the bare text too?
 - Rule 5 covers only the diagrams that can be read. Should the boxes of a broken, nameless or
   duplicate diagram be checked too? The exit code is 1 either way.
 - A track with no arrow may continue one track round a bend, and also be a branch of another that
@@ -31,6 +29,8 @@
 10. Adding a table, with or without a line ending in a colon before it, changes no rule, verdict or
     exit code, unless it parts a drawing from its name or from the drawing before it. An example
     line is still an example, even if it ends in a colon.
+11. Text with no space in it that's quoted on a track accepts that same text, written without quotes
+    and between spaces, in an example.
 
 ## Other rules
 - The notation is the style of IBM's manuals, in ASCII or in box-drawing characters, and curves that
@@ -73,6 +73,8 @@
 - If several paths would do, one is shown. A diagram that's visited several times is drawn once,
   with all those visits on it.
 - The furthest point is on a path that consumed the most words, at the next fork, word, box or end.
+- A stop at a later word of quoted text is marked on that word's first character, even on a track
+  that runs left.
 - In a rule, `?` is optional, `*` is any number, `+` is at least one and `()` is nothing. A long
   part that would be written twice gets a rule of its own, such as `copy#1`. A sign in a name gets
   a backslash if it could be read as notation, as in `item\(s\)`.

@@ -76,6 +76,12 @@ example: b c d c
 It's lone unless it touches a `<`, `=` or `>` that's no part of a placeholder. So `"->"`, `"2>&1"`
 and `"2>"<file>` need their quotes too.
 
+**Quoted text is split into words** just as it would be without its quotes in an example, so
+`"--color=auto"` is `"--color" "=" "auto"`, and `"<="` is one word. Each is matched exactly, and is
+never a placeholder, a box or track. They're read from the left, even on a return loop. Quoted text
+that's empty or has a space in it, such as `"read only"`, is one word. In an example, quotes always
+keep a word whole, so `"+="` on a track matches `+=` there, and not `"+="`.
+
 **A table is prose,** wherever it stands and whatever its cells hold. A paragraph of two lines or
 more is a table if every line begins with `|` in the same column, and its second line has only `|`,
 `-`, `:` and spaces. Like any prose, it breaks a long diagram if it stands between two drawings.
@@ -143,22 +149,24 @@ end at an example's verdict. Proved for every input:
   boxes, consumes all its words. If there's no such path it's rejected. It's "not checked" just if
   its diagram is missing or broken, or it can't be split into words (src/report.stet,
   src/journey.stet, src/paths.stet).
+- On that path, a word takes just its own text, quoted text takes its words in order, and a
+  placeholder takes any one word but bare punctuation (src/words.stet).
 - The search for that path always ends, whatever empty loops or recursion there are, after a number
   of states that's polynomial in the sizes of the diagrams and the example (src/chart.stet).
 - In a diagram that isn't broken, every box that names a missing diagram has a problem listed at its
   place (src/manual.stet). Its wording, and that no other box has one, are only tested.
 
-The proofs use the code's own two tests of which turns a piece allows and whether a word matches. So
-it's only tested that a path obeys the arrows and curves, and never backs from the end of one branch
-into another. Nor is it proved that a sound drawing is never refused, or that the program never
-crashes.
+The proofs use the code's own test of which turns a piece allows. So it's only tested that a path
+obeys the arrows and curves, and never backs from the end of one branch into another. Nor is it
+proved that a sound drawing is never refused, or that the program never crashes.
 
 Checked on every run: that a drawing has no loose end, no track that's off every path, and no level
 track that can be taken in both directions.
 
 The rest is only tested: which paragraphs are drawings, which characters are track and which cells
-are crossings, which way a track runs, splitting and matching words, the rules, the highlighting,
-the furthest point, the printing and the exit code, and that all the steps but the search end.
+are crossings, which way a track runs, splitting examples and quoted text into words, the rules, the
+highlighting, the furthest point, the printing and the exit code, and that all the steps but the
+search end.
 
 | Test | Its input | What it expects |
 |-|-|-|
@@ -167,6 +175,7 @@ the furthest point, the printing and the exit code, and that all the steps but t
 | src/sketched_damage.tests | those manuals, with one of ten kinds of damage inside the track | a report and no rule, or the same rules if it's harmless |
 | src/sketched_damage.tests | those manuals with arrows added | the same rules |
 | src/sketched_damage.tests | a `.` or `'` as a word on their track, and two choices that touch | the right rules, or a report |
+| src/quotes.tests | random quoted text, on a main track, a branch and a return | the same text is accepted, the rule has its words, and a stop is marked on the right one |
 | src/ladder.tests | random tangles with crossings | a model's verdicts and rules, and no crash when they're smudged |
 | src/damage.tests | a slip at either end of a drawing, or stray lines between two | a report |
 | src/tables.tests | random tables, added to a manual | no change |

@@ -109,8 +109,8 @@ fn moves_from(
   here = chart.key_at(at)
   match network.nodes[here.node].action {
     :pass => moves_past(network, here, here.consumed, :stepped(at))
-    :consume(symbol) if example.get(here.consumed) is some(word) and symbol.matches(word) =>
-      moves_past(network, here, here.consumed + 1, :stepped(at))
+    :consume(symbol) if symbol.matches(example[here.consumed..]) =>
+      moves_past(network, here, here.consumed + symbol.word_count(), :stepped(at))
     :consume(_) | :blocked => []
     :call(inner) => {
       first = entrance(inner, here.consumed)

@@ -27,16 +27,15 @@ pub spec fn is_accepting(network: Network, start: Size, example: [Word], state: 
   finishes(network, state, Visit { start, origin: 0 }) and state.consumed == example.size
 }
 
-// A path can go over plain track as it is, and over a symbol if that matches the next word.
+// A path can go over plain track as it is, and over a symbol if that matches the next words.
 pub spec fn is_plain(network: Network, state: State) -> Bool {
   state.node < network.nodes.size and network.nodes[state.node].action is :pass
 }
 
-pub spec fn is_match(network: Network, example: [Word], state: State) -> Bool {
+pub spec fn is_match(network: Network, example: [Word], state: State, consumed_after: Int) -> Bool {
   state.node < network.nodes.size
     and network.nodes[state.node].action is :consume(symbol)
-    and state.consumed < example.size
-    and symbol.matches(example[state.consumed])
+    and symbol.consumes(example, state.consumed, consumed_after)
 }
 
 pub spec fn is_just_past(network: Network, from: State, to: State) -> Bool {
@@ -61,8 +60,7 @@ pub spec fn follows(
       and is_just_past(network, states.key_at(from), state)
       and ((is_plain(network, states.key_at(from))
           and state.consumed == states.key_at(from).consumed)
-        or (is_match(network, example, states.key_at(from))
-          and state.consumed == states.key_at(from).consumed + 1))
+        or is_match(network, example, states.key_at(from), state.consumed))
     :entered(box) => box < known
       and waits_for(network, states.key_at(box), state.visit)
       and is_entrance(state, state.visit.start, state.visit.origin)

@@ -1,13 +1,13 @@
 // Reads a paragraph of the manual as cells of track, and the labels that stand on them.
 import ./glyphs { Glyph, Style, glyph_at }
-import ./grid { Grid, Heading, Position }
+import ./grid { Grid, Heading, Position, width_of }
 import ./markers { Marker }
 import ./pieces { level }
 import ./problem { Problem }
 import ./words { Symbol }
 
-// A symbol as it's drawn, from its leftmost cell.
-pub data Label { symbol: Symbol, at: Position, width: Int }
+// A symbol as it's drawn, from its leftmost cell. A phrase has the first cell of each word too.
+pub data Label { symbol: Symbol, at: Position, width: Int, word_starts: List<Position> = [] }
 
 // Track runs through the labels and the markers, so their cells have glyphs too.
 pub data Drawing { glyphs: Map<Position, Glyph>, labels: List<Label>, start: Marker, end: Marker }
@@ -142,7 +142,7 @@ fn continues_word(grid: Grid, style: Style, at: Position) -> Bool {
     and enclosed_label(grid, style, at) is none
 }
 
-// A quoted word, a placeholder or a box.
+// Quoted text, a placeholder or a box.
 fn enclosed_label(grid: Grid, style: Style, at: Position) -> Label? {
   closer = try closer_of(grid.char(at))
   var width = 2
@@ -160,8 +160,9 @@ fn enclosed_label(grid: Grid, style: Style, at: Position) -> Label? {
     width += 1
   }
 
+  if closer == '"' { return quoted_label(grid, at, width) }
+
   text = grid.text(at.right(1), width - 2)
-  if closer == '"' { return Label { symbol: :literal(text), at, width } }
   if not text.chars.any(char => glyphs.is_name_char(char)) { return none }
 
   symbol: Symbol = if closer == '>' {
@@ -171,6 +172,19 @@ fn enclosed_label(grid: Grid, style: Style, at: Position) -> Label? {
   }
 
   Label { symbol, at, width }
+}
+
+fn quoted_label(grid: Grid, at: Position, width: Int) -> Label {
+  symbol = words.in_quotes(grid.text(at.right(1), width - 2))
+  var word_starts = List<Position>(), next = at.right(1)
+  if symbol is :phrase(texts) {
+    for text in texts {
+      word_starts.push(next)
+      next = next.right(width_of(text))
+    }
+  }
+
+  Label { symbol, at, width, word_starts }
 }
 
 table closer_of(opener: Char) -> Char? {

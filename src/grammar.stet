@@ -36,8 +36,11 @@ fn rule_name(diagram: Str) -> Text {
 }
 
 fn expression_for(label: Label) -> Expression {
-  :reference(diagram) = label.symbol else return :symbol(label.symbol, label.at)
-  :symbol(:reference(rule_name(diagram)), label.at)
+  match label.symbol {
+    :phrase(texts) => :sequence(texts.map(text => Expression.symbol(:literal(text), label.at)))
+    :reference(diagram) => :symbol(:reference(rule_name(diagram)), label.at)
+    :literal(_) | :placeholder(_) => :symbol(label.symbol, label.at)
+  }
 }
 
 // An edge from a vertex to itself is kept in `around`, and not with the others.

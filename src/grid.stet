@@ -44,6 +44,8 @@ pub fn Grid.new(top: Int, lines: [Str]) -> Grid {
   Grid { top, rows: lines.map(line => cells_of(line)) }
 }
 
+pub fn width_of(word: Str) -> Int { cells_of(word).size }
+
 fn cells_of(line: Str) -> List<Cell> {
   var cells = List<Cell>()
   for grapheme in unicode.graphemes(line) {

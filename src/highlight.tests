@@ -72,3 +72,14 @@ test "a stop is marked once and every row keeps its width, wherever the example 
   expect shown.lines().map(line => unicode.display_width(line))
     == picture.lines().map(line => unicode.display_width(line))
 }
+
+test "quoted text is colored only as far as the stop, and the track past it stays light" {
+  expect traced(`>>-"a=bc"-><`, "a=", has_color: true)
+    == "\u{1b}[1;33m>>#\"a=\u{1b}[1;31mX\u{1b}[0mc\"-><"
+}
+
+test "the track past a stop in quoted text is heavy if an earlier lap went over it" {
+  picture = ">>─┬─a──────┬─><\n   ╰─\"+=\"─<─╯"
+  expect traced(picture, "a + a") == ">>━┯━a━━━━━━┱─><\n   ╰─\"+✗\"━<━┛"
+  expect traced(picture, "a += a + a") == ">>━┳━a━━━━━━┱─><\n   ┗━\"+✗\"━<━┛"
+}

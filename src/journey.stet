@@ -3,6 +3,7 @@ part journey_lemmas
 
 import ./chart { Chart, State, Visit }
 import ./derivation { follows, is_accepting, is_explored, is_just_past, is_sound }
+import ./drawing { Label }
 import ./grid { Position }
 import ./manual { Diagram }
 import ./network { Action, Network, Node }
@@ -108,16 +109,29 @@ pub fn Railway.travel(self, diagram: Str, example: [Word]) -> Journey? {
     return Journey { taken: @poses_of(path_to(found.chart, end)), stop: none }
   }
 
-  consumed = found.chart.map((state, _) => state.consumed).max() else panic("a chart has a start")
-  var path = path_to(found.chart, @last_match(found.chart, consumed))
-  @roll_on(edit path)
-  stop = Stop { at: @end_of(path.tip), consumed, expected: @expected(found.chart, start, consumed) }
+  consumed =
+    found.chart.map((state, _) => @reach(state, example)).max() else panic("a chart has a start")
+  path = @furthest_path(found.chart, example, consumed)
+  expected = @expected(found.chart, start, example, consumed)
+  stop = Stop { at: path.stop_in_phrase else @end_of(path.tip), consumed, expected }
   Journey { taken: @poses_of(path), stop }
 }
 
-// The nodes of a path, the last of them, and the boxes that it's still in, from the outermost. It
-// isn't spelled out in order, since boxes that consume nothing can make it exponentially long.
-data Trail { nodes: Set<Size>, tip: Size, open_boxes: List<Size> }
+// The words that a state has consumed, and any that take it just part of the way through a phrase.
+fn Railway.reach(self, state: State, example: [Word]) -> Size {
+  :consume(symbol) = @network.nodes[state.node].action else return state.consumed
+  matched = symbol.matched_count(example[state.consumed..])
+  if matched < symbol.word_count() { state.consumed + matched } else { state.consumed }
+}
+
+// A path isn't spelled out in order, since boxes that consume nothing can make it exponentially
+// long.
+data Trail {
+  nodes: Set<Size>,                  // those that it has left behind
+  tip: Size,                         // the node that it has come to
+  open_boxes: List<Size>,            // the boxes that it's still in, from the outermost
+  stop_in_phrase: Position? = none,  // if it gets only part of the way through its tip
+}
 
 fn path_to(states: Chart, last: Size) -> Trail {
   var path = Trail { nodes: Set(), tip: states.key_at(last).node, open_boxes: [] }
@@ -128,7 +142,7 @@ fn path_to(states: Chart, last: Size) -> Trail {
   var unfinished = last
   for at in reverse 0..=last {
     if at != unfinished and not is_on_path[at] { continue }
-    if is_on_path[at] or at == last { path.nodes.add(states.key_at(at).node) }
+    if is_on_path[at] { path.nodes.add(states.key_at(at).node) }
 
     match states.value_at(at) {
       :began => {}
@@ -152,14 +166,39 @@ fn path_to(states: Chart, last: Size) -> Trail {
   path
 }
 
+fn Railway.furthest_path(self, states: Chart, example: [Word], consumed: Size) -> Trail {
+  last = @last_match(states, example, consumed)
+  var path = path_to(states, last)
+  state = states.key_at(last)
+  matched = @reach(state, example) - state.consumed
+  if matched > 0 {
+    path.stop_in_phrase = @phrase_at(path.tip).word_starts[matched]
+  } else {
+    @roll_on(edit path)
+  }
+
+  path
+}
+
+fn Railway.phrase_at(self, node: Size) -> read Label {
+  @places[node].stretch.label else panic("a phrase is a label")
+}
+
 // The state that matched the last of the words that were consumed, or else the start. A path that
 // took the word as a keyword is likelier to be the one that was meant.
-fn Railway.last_match(self, states: Chart, consumed: Size) -> Size {
-  matches = states.filter_map((state, cause) => {
+fn Railway.last_match(self, states: Chart, example: [Word], consumed: Size) -> Size {
+  var matches = states.filter_map((state, cause) => {
     :stepped(from) = cause else return none
     if state.consumed == consumed and states.key_at(from).consumed < consumed { from } else { none }
   })
 
+  // No state follows from one that matched only part of a phrase.
+  for at in 0..states.size {
+    state = states.key_at(at)
+    if state.consumed < consumed and @reach(state, example) == consumed { matches.push(at) }
+  }
+
+  matches.sort()
   best =
     matches.min_by(at => @network.nodes[states.key_at(at).node].action is not :consume(:literal(_)))
   best else 0
@@ -168,13 +207,13 @@ fn Railway.last_match(self, states: Chart, consumed: Size) -> Size {
 // Carries on as far as the next fork or label.
 fn Railway.roll_on(self, edit path: Trail) {
   loop {
-    path.tip = match @network.nodes[path.tip].next {
+    next = match @network.nodes[path.tip].next {
       [] => path.open_boxes.pop() else return
       [only] if @places[only].stretch.label is none => only
       else => return
     }
 
-    path.nodes.add(path.tip)
+    path.nodes.add(replace(edit path.tip, next))
   }
 }
 
@@ -192,6 +231,7 @@ fn Railway.poses_of(self, path: Trail) -> Map<Size, Set<Pose>> {
     taken.get_or_insert(place.diagram, Set()).extend(place.stretch.poses)
   }
 
+  taken.get_or_insert(@places[path.tip].diagram, Set()).extend(@poses_of_tip(path))
   for node in path.open_boxes {
     place = @places[node]
     box = place.stretch.label else panic("a box is a label")
@@ -201,14 +241,29 @@ fn Railway.poses_of(self, path: Trail) -> Map<Size, Set<Pose>> {
   taken
 }
 
-fn Railway.expected(self, states: Chart, start: Size, consumed: Size) -> List<Text> {
+// A path that stops in a phrase has come in over one quote, and has read the text up to the stop.
+fn Railway.poses_of_tip(self, path: Trail) -> List<Pose> {
+  stretch = @places[path.tip].stretch
+  stop = path.stop_in_phrase else return stretch.poses
+  phrase = @phrase_at(path.tip)
+  [stretch.poses[0]] + stretch.poses[1..phrase.width].filter(pose => pose.at <= stop)
+}
+
+fn Railway.expected(
+  self,
+  states: Chart,
+  start: Size,
+  example: [Word],
+  consumed: Size,
+) -> List<Text> {
   var symbols = Set<Text>(), could_end = false
-  furthest = states.filter_map((state, _) => if state.consumed == consumed { state } else { none })
-  for state in furthest.sorted_by(state => state.node) {
+  furthest =
+    states.filter_map((state, _) => if @reach(state, example) == consumed { state } else { none })
+  for state in furthest.sorted_by(state => (state.node, consumed - state.consumed)) {
     could_end = could_end or state.is_complete(@network, start)
     label = @places[state.node].stretch.label else continue
     match @network.nodes[state.node].action {
-      :consume(symbol) => symbols.add(symbol.spelling())
+      :consume(symbol) => symbols.add(symbol.word(consumed - state.consumed).spelling())
       :blocked => symbols.add("{label.symbol.spelling()} (which is missing or broken)")
       :pass | :call(_) | :finish => {}
     }

@@ -4,7 +4,7 @@ import ./words { Symbol }
 // What a path has to do to get past a node.
 pub type Action =
   | pass             // nothing
-  | consume(Symbol)  // match the example's next word
+  | consume(Symbol)  // match the example's next word, or several for a phrase
   | call(Size)       // go through the diagram that starts at this node
   | finish           // it can't, since this is the end of its diagram
   | blocked          // it can't, since this box names no usable diagram

@@ -55,6 +55,6 @@ pub spec fn passes(
     some(:reference(name)) => diagrams.get(name) is some(inner)
       and inner.route.size > 0
       and reaches(diagrams, example, inner.route, inner.route.size - 1, from, to, steps)
-    some(symbol) => 0 <= from < example.size and to == from + 1 and symbol.matches(example[from])
+    some(symbol) => symbol.consumes(example, from, to)
   }
 }

@@ -72,6 +72,13 @@ test "an example that leaves quoted text is stopped at the word that it lacks" (
     example = "{track.around} {texts[..index].join(" ")} {if runs_out { "" } else { "other" }}"
     shown = paragraph(track.picture(text, is_ascii), example)
     lines = shown.lines()
+
+    // An example needn't go round the loop at all.
+    if track is :back and index == 0 and runs_out {
+      expect lines[1] == "accepted: GO"
+      continue
+    }
+
     expect lines[1].starts_with("rejected") and lines[2].contains("\"{lacking}\"")
     if index == 0 { continue }
 

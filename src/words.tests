@@ -13,12 +13,14 @@ test "quotes keep a word whole" {
 }
 
 test "a placeholder matches any word but bare punctuation" {
-  expect split(`a , ","`).map(word => Symbol.placeholder("x").matches(word)) == [true, false, true]
+  expect split(`a , ","`).map(word => Symbol.placeholder("x").matches([word]))
+    == [true, false, true]
 }
 
 test "a literal matches only its exact text, and a reference matches no word" {
-  expect split("TO to TOO").map(word => Symbol.literal("TO").matches(word)) == [true, false, false]
-  expect not Symbol.reference("a").matches(Word { text: "a" })
+  expect split("TO to TOO").map(word => Symbol.literal("TO").matches([word]))
+    == [true, false, false]
+  expect not Symbol.reference("a").matches([Word { text: "a" }])
 }
 
 expect diagram_name(" common  options ") == "common-options"

@@ -99,3 +99,14 @@ test "quoted text with a space in it is one word" (seed: u32, track: Track, is_a
     expect paragraph(picture, "{track.around} {text} {track.around}").starts_with("\nrejected")
   }
 }
+
+test "a zero-width space after the opening quote is part of the text" {
+  expect_accepted("\u{200b}--all", is_ascii: true)
+}
+
+// These cling to the character before them, apart from the last, which clings to the one after.
+test "quoted text accepts the same text, even if a mark clings to a quote or to punctuation" {
+  mark = each("\u{200b}", "\u{301}", "\u{fe0f}", "\u{93e}", "\u{1f3fd}", "\u{600}")
+  text = each("_", "_a", "a_", "_=a", "a=_b", "f(_)", "_,_,_").replace("_", mark)
+  expect_accepted(text, each(true, false))
+}

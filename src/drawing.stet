@@ -175,7 +175,8 @@ fn enclosed_label(grid: Grid, style: Style, at: Position) -> Label? {
 }
 
 fn quoted_label(grid: Grid, at: Position, width: Int) -> Label {
-  symbol = words.in_quotes(grid.text(at.right(1), width - 2))
+  // The opening quote's cell also holds any start of the text that takes no column.
+  symbol = words.in_quotes(grid.text(at, width - 1)[1..])
   var word_starts = List<Position>(), next = at.right(1)
   if symbol is :phrase(texts) {
     for text in texts {

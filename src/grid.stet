@@ -48,7 +48,20 @@ pub fn width_of(word: Str) -> Int { cells_of(word).size }
 
 fn cells_of(line: Str) -> List<Cell> {
   var cells = List<Cell>()
-  for grapheme in unicode.graphemes(line) {
+
+  // A quote has a cell of its own, even beside a mark that would otherwise cling to it.
+  for index, piece in line.split('"').list() {
+    if index > 0 { cells.push(Cell { char: '"', text: "\"" }) }
+    add_cells(edit cells, piece)
+  }
+
+  while cells.last() is some(last) and last.char == ' ' { _ = cells.pop() }
+
+  cells
+}
+
+fn add_cells(edit cells: List<Cell>, text: Str) {
+  for grapheme in unicode.graphemes(text) {
     char = grapheme.chars.first() else panic("a grapheme has a character")
     if char == '\t' {
       cells.grow_by(tab_width - cells.size % tab_width, Cell { char: ' ', text: " " })
@@ -70,10 +83,6 @@ fn cells_of(line: Str) -> List<Cell> {
     cells.push(Cell { char: seen_as, text: grapheme })
     for _ in 1..width { cells.push(Cell { char: seen_as, text: "" }) }
   }
-
-  while cells.last() is some(last) and last.char == ' ' { _ = cells.pop() }
-
-  cells
 }
 
 // Everything beyond the text is blank.

@@ -414,3 +414,47 @@ test "quoted text is only words, and is just one if it's empty or has a space" w
     """
   expect_result(text, CommandResult { stdout })
 }
+
+const half_a_box = "this is half a box. If it's meant as a word, put it in quotes\n"
+
+test "a box that has lost its closing bracket is reported" with scenarios {
+  expect_result("backup:\n>>-BACKUP--[target--><\n\nexample: BACKUP TAPE\n", CommandResult {
+    exit_code: 1,
+    stdout: unchecked(4, "BACKUP TAPE", "backup"),
+    stderr: "-:2:12: {half_a_box}",
+  })
+}
+
+test "a box that has lost its opening bracket breaks only its own diagram" with scenarios {
+  text =
+    "backup:\n►►─BACKUP──target]──►◄\n\ntarget:\n├──TAPE──┤\n\nexample of backup: BACKUP TAPE\n"
+  expect_result(text, CommandResult {
+    exit_code: 1,
+    stdout: "target ::= \"TAPE\"\n" + unchecked(7, "BACKUP TAPE", "backup"),
+    stderr: "-:2:12: {half_a_box}",
+  })
+}
+
+test "a box with track inside it is reported" with scenarios {
+  (box, column) = each(("[-l]", 10), ("[c#-x]", 8))
+  expect_result("ls:\n>>-ls--{box}--<file>-><\n\nexample: ls -l a\n", CommandResult {
+    exit_code: 1,
+    stdout: unchecked(4, "ls -l a", "ls"),
+    stderr: "-:2:{column}: {half_a_box}",
+  })
+}
+
+test "brackets are still words if they're alone, in pairs or in quotes" with scenarios {
+  text = "index:\n>>-int[]--[--<i>--]]--\"[x\"-><\n\nexample: int[] [ 3 ]] [x\n"
+  stdout = """
+    index ::= "int[]" "[" <i> "]]" "[x"
+
+    accepted (line 4): int[] [ 3 ]] [x
+      index:
+        >>#int[]##[##<i>##]]##"[x"#><
+
+    1 example: 1 accepted
+
+    """
+  expect_result(text, CommandResult { stdout })
+}

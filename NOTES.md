@@ -1,6 +1,11 @@
 # Notes
 
 ## Open questions
+- Rule 12 has an exception that the ticket didn't give. If the box in `[[name]]` or `[ [name] ]`
+  loses a bracket, what's left is a whole box and a lone bracket, which is a sound drawing. Should
+  a lone bracket beside a box have to be quoted?
+- `name][` and `][name` have as many `[` as `]`, but are refused for the sake of rule 12, since
+  they're what's left of `[name][` and `][name]`. `a][b` and `]a[` are words. Is that as wanted?
 - Rule 10 has one exception. `Example:` ends in a colon, but it's the empty example, and is checked
   even if a table follows it. Should it be prose there? Then adding a table after an empty example
   would take that example's verdict away.
@@ -31,6 +36,9 @@
     line is still an example, even if it ends in a colon.
 11. Text with no space in it that's quoted on a track accepts that same text, written without quotes
     and between spaces, in an example.
+12. A box such as `[target]`, with a letter or digit just inside each bracket, is reported if it
+    loses one of the two. The exception is where another `[` before it, or `]` after it, takes the
+    lost one's place, with no track between.
 
 ## Other rules
 - The notation is the style of IBM's manuals, in ASCII or in box-drawing characters, and curves that

@@ -82,6 +82,11 @@ never a placeholder, a box or track. They're read from the left, even on a retur
 that's empty or has a space in it, such as `"read only"`, is one word. In an example, quotes always
 keep a word whole, so `"+="` on a track matches `+=` there, and not `"+="`.
 
+**Half a box is refused.** That's an unquoted word whose numbers of `[` and `]` differ, unless it's
+nothing but such brackets. So `[target` is reported, and so are `[-l]` and `[c#-x]` in ASCII, where
+the hyphen is track. `[`, `]]`, `int[]` and `"[x"` are words. A bracket that only touched the box
+doesn't make up the number, so `target][` and `][target` are refused too.
+
 **A table is prose,** wherever it stands and whatever its cells hold. A paragraph of two lines or
 more is a table if every line begins with `|` in the same column, and its second line has only `|`,
 `-`, `:` and spaces. Like any prose, it breaks a long diagram if it stands between two drawings.
@@ -109,8 +114,9 @@ join that it leaves open, as in "no drawing carries on from here". If it's the f
 to carry on from the diagram before, which is the one that's reported.
 
 A slip isn't reported if what's left is a sound drawing of something else. A loop that has lost its
-only arrow may be a branch, and a stray character between two corners may join them. `[name` is a
-word, and two corners that are drawn as `++` are joined.
+only arrow may be a branch, and a stray character between two corners may join them. A lone
+bracket may take the place of one that a box has lost, as when `[[name]]` becomes `[name]]`. Two
+corners that are drawn as `++` are joined.
 
 ## Prose that's taken for a drawing
 
@@ -176,6 +182,7 @@ search end.
 | src/sketched_damage.tests | those manuals with arrows added | the same rules |
 | src/sketched_damage.tests | a `.` or `'` as a word on their track, and two choices that touch | the right rules, or a report |
 | src/quotes.tests | random quoted text, on a main track, a branch and a return | the same text is accepted, the rule has its words, and a stop is marked on the right one |
+| src/half_boxes.tests | boxes that have lost a bracket, and short words with brackets | a report for half a box, and none for a sound word |
 | src/ladder.tests | random tangles with crossings | a model's verdicts and rules, and no crash when they're smudged |
 | src/damage.tests | a slip at either end of a drawing, or stray lines between two | a report |
 | src/tables.tests | random tables, added to a manual | no change |

@@ -124,7 +124,28 @@ fn bare_word(grid: Grid, style: Style, at: Position) -> Label? {
     fail Problem { at, message: "track can't be drawn with {line}. Use light lines, such as ─" }
   }
 
+  if is_half_box(text.char_list()) {
+    fail Problem { at, message: "this is half a box. If it's meant as a word, put it in quotes" }
+  }
+
   Label { symbol: :literal(text), at, width }
+}
+
+// A word that's more than just brackets needs as many `[` as `]`.
+fn is_half_box(word: [Char]) -> Bool {
+  first = word.find_where(char => char is not '[' | ']') else return false
+  last = word.find_last_where(char => char is not '[' | ']') else panic("it has a first")
+
+  // A bracket that touches a box can make up the number, as when `[a][` becomes `a][`.
+  opens = word.get(first - 1) == '[' and glyphs.is_name_char(word[first])
+  closes = word.get(last + 1) == ']' and glyphs.is_name_char(word[last])
+  open_brackets(word) != 0
+    or (opens and open_brackets(word[first - 1..]) > 0)
+    or (closes and open_brackets(word[..last + 2]) < 0)
+}
+
+fn open_brackets(chars: [Char]) -> Int {
+  chars.count(char => char == '[') - chars.count(char => char == ']')
 }
 
 // A corner that has lost a track reads as a word, which would tie its branch to the one beside it.

@@ -1,6 +1,5 @@
 // Takes a bracket from a box, and checks that the loss is reported and that sound words aren't.
 import random
-import ./grid { Position }
 import ./manual
 import ./report
 import ./sketches { Depth, Sketch, pick, text_of }
@@ -38,13 +37,17 @@ test "a lost bracket is reported at what's left of its box, on any track" (
   sketch = Sketch(seed, depth, is_ascii)
   for at in sketch.labeled.keys().filter(at => sketch.char(at) is '[' | ']') {
     var rows = sketch.rows()
-    rows[at.row].remove(at.column)
+    rows[at.row][at.column] = if is_ascii { '-' } else { '─' }
 
     // The names in a sketch have one letter.
-    remains: Position = if sketch.char(at) == '[' { at } else { at.right(-2) }
-    expect manual.parse(text_of(rows)).problems.any(problem => {
-      problem.at == remains and problem.message.contains("half a box")
-    })
+    remains = at.right(if sketch.char(at) == '[' { 1 } else { -2 })
+    problems = manual.parse(text_of(rows)).problems
+    expect problems.any(problem => problem.at == remains and problem.message.contains("half a box"))
+
+    // If the rest of the row closes up, the first fault may be in the track that has moved.
+    rows[at.row].remove(at.column)
+    name = if rows[..at.row].has(['y', ':']) { "y" } else { "x" }
+    expect manual.parse(text_of(rows)).diagrams[name].is_broken()
   }
 }
 

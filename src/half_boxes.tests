@@ -69,3 +69,14 @@ test "letters among as many [ as ] are a word, if no box could have left them" {
   word = each("]a[", "a][b", "].a[", "[]a", "a[][]", "[a|b]")
   expect report.rules(manual.parse(on_track(word, "─")).diagrams) == "x ::= \"{word}\"\n"
 }
+
+test "half a box between two operators isn't taken for a placeholder" {
+  (before, after) = (each("<=", "<= ", "k=<", "<<<"), each(">", " >=", "=>", ">>>"))
+  line = each("-", "─")
+  expect not is_broken(on_track("{before}[max]{after}", line))
+  expect is_broken(on_track("{before}{each("max]", "[max")}{after}", line))
+}
+
+test "any other placeholder may have a bracket in it" {
+  expect report.rules(manual.parse(on_track("<(0,1]>", "-")).diagrams) == "x ::= <(0,1]>\n"
+}

@@ -5,7 +5,9 @@
   loses a bracket, what's left is a whole box and a lone bracket, which is a sound drawing. Should
   a lone bracket beside a box have to be quoted?
 - `name][` and `][name` have as many `[` as `]`, but are refused for the sake of rule 12, since
-  they're what's left of `[name][` and `][name]`. `a][b` and `]a[` are words. Is that as wanted?
+  they're what's left of `[name][` and `][name]`. `a][b` and `]a[` are words. A placeholder with
+  a `]` in it is refused too if its `<` could be part of an operator, since `<= max] >=` is what's
+  left of `<= [max] >=`. Is that as wanted?
 - Rule 10 has one exception. `Example:` ends in a colon, but it's the empty example, and is checked
   even if a table follows it. Should it be prose there? Then adding a table after an empty example
   would take that example's verdict away.

@@ -186,6 +186,9 @@ fn enclosed_label(grid: Grid, style: Style, at: Position) -> Label? {
   text = grid.text(at.right(1), width - 2)
   if not text.chars.any(char => glyphs.is_name_char(char)) { return none }
 
+  // If the `<` could be part of an operator, this is what's left of a box, as in `<= [max] >=`.
+  if closer == '>' and text.has(']') and glyph_at(grid, style, at) is none { return none }
+
   symbol: Symbol = if closer == '>' {
     :placeholder(text)
   } else {

@@ -8,24 +8,14 @@
   they're what's left of `[name][` and `][name]`. `a][b` and `]a[` are words. A placeholder with
   a `]` in it is refused too if its `<` could be part of an operator, since `<= max] >=` is what's
   left of `<= [max] >=`. Is that as wanted?
-- Rule 10 has one exception. `Example:` ends in a colon, but it's the empty example, and is checked
-  even if a table follows it. Should it be prose there? Then adding a table after an empty example
-  would take that example's verdict away.
-- A sound `|--KB--|` with a sentence directly above or below both its bars has no marker, so it's
-  prose. Nothing is reported, and its examples go to the diagram before. Should it be reported? Some
-  prose would then be too, such as a ruler in a figure.
-- Rule 5 covers only the diagrams that can be read. Should the boxes of a broken, nameless or
-  duplicate diagram be checked too? The exit code is 1 either way.
-- A track with no arrow may continue one track round a bend, and also be a branch of another that
-  runs the opposite way. Whichever is found first gives it its direction, so such a drawing can read
-  differently upside down. Should it be refused until it has an arrow?
 
 ## Rules that must always hold
 1. A path never reverses at a junction.
 2. A path never jumps between crossing tracks.
 3. An example is accepted when a complete path consumes all its words, and only then.
 4. Loops that consume nothing never cause a hang.
-5. Every reference to a missing diagram is reported.
+5. Every reference to a missing diagram is reported, unless it's in a broken, nameless or duplicate
+   diagram. The boxes of such a diagram are checked once it's mended.
 6. A printed rule allows just the sentences that its diagram does.
 7. A broken drawing is reported, and never read as if part of it weren't there.
 8. No rule is printed, and no example is accepted, from a diagram with one of its drawings left out.
@@ -52,6 +42,8 @@
 - A branch with no arrow keeps the heading of the track that it leaves, so a branch of a return loop
   runs right to left. A track that can only be entered from the right runs left.
 - A loop's return with no arrow runs against the track that it leaves, even if that one runs left.
+- A tangle with too few arrows isn't refused. If a track with no arrow could take its direction from
+  either of two others, the one that's found first decides.
 - Level track that could still be taken in both directions is refused as unclear. That can happen if
   a track with no arrow is entered only in its middle.
 - Everything in a drawing's paragraph has to lie on a path from the start to the end. One space
@@ -62,9 +54,10 @@
   directly above another `+`.
 - So is a `+` crossing that touches a `+`, `.` or `'` which would be a turn or a word without it,
   and a `.` directly above a `'` if both could be words.
-- Only the first fault of a broken diagram is reported, so its references are checked once it's
-  mended. It has no rule, and its examples are "not checked".
-- A bar with something directly above or below it is no marker.
+- Only the first fault of a broken diagram is reported. It has no rule, and its examples are "not
+  checked".
+- A bar with something directly above or below it is no marker. So a drawing with prose directly
+  above or below both of its bars is prose.
 - A word, placeholder or box that runs into the end marker is refused. `►►──GO-><` is one, since a
   hyphen isn't track in a drawing that starts in box-drawing characters.
 - `->` alone under a name makes no drawing.
@@ -79,7 +72,7 @@
 - `,` `;` `(` `)` and `=` are words of their own, except in double quotes or in a comparison such as
   `<=`. A placeholder matches one whole word, even a keyword, but not such bare punctuation.
 - An example is one line, and may be numbered, as in `Example 2:`. `example` and `of` may be in any
-  case. With no words after the colon, it's the empty example.
+  case. With no words after the colon, it's the empty example, even above a table.
 - If several paths would do, one is shown. A diagram that's visited several times is drawn once,
   with all those visits on it.
 - The furthest point is on a path that consumed the most words, at the next fork, word, box or end.

@@ -30,6 +30,9 @@ code is 0 if all is well, 1 for such a problem or an example that isn't accepted
 command line or an unreadable file, 3 if output was lost, and 141 if its pipe was closed. An example
 that begins with a hyphen has to be joined to its option, as in `--example=--all`.
 
+Every box that names a missing diagram is reported, unless its own diagram is broken, nameless or a
+duplicate. That fault is reported first, and the boxes are checked once it's mended.
+
 ## Writing a manual
 
 A diagram is a line such as `list:` and then a drawing, with a blank line before any more prose. A
@@ -71,6 +74,11 @@ curves:
 
 example: b c d c
 ```
+
+**A tangle with too few arrows isn't refused,** and may not be read as it was meant. A track with no
+arrow may continue one track round a bend, and also be a branch of another that runs the opposite
+way. It then takes its direction from one of them, and may read differently upside down. An arrow on
+each track settles it.
 
 **A lone `<` or `>` on a track is an arrow,** so an operator has to be quoted, as in `"<"`.
 It's lone unless it touches a `<`, `=` or `>` that's no part of a placeholder. So `"->"`, `"2>&1"`

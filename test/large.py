@@ -39,6 +39,8 @@ def tangle(rungs, ties):
 
 check("a long example", nested_loops(1, "─"), "a " * 200_000)
 check("a long track", [">>" + "─a" * 50_000 + "─><"], "a " * 50_000)
+check("long quoted text", ['>>-"' + "a," * 50_000 + '"-><'], "a," * 50_000)
+check("a long word of brackets", [">>-a" + "[]" * 50_000 + "-><"], "a" + "[]" * 50_000)
 check("many optional words", [">>" + "─┬───┬" * 5000 + "─><", "  " + " ╰─a─╯" * 5000], "a " * 20)
 check(
     "a tall choice",
@@ -67,3 +69,4 @@ check("a stop among empty loops", empty_loops, "a", "rejected")
 chain = [f">>-[d{n}]-><\nd{n}:" for n in range(20_000)]
 check("a stop inside many boxes", [*chain, ">>-a--b-><"], "a c", "rejected")
 check("a stop after many boxes", [*chain, ">>-a-><"], "a c", "rejected")
+check("a stop in long quoted text", ['>>-"' + "a," * 50_000 + '"-><'], "a," * 49_999, "rejected")

@@ -200,7 +200,7 @@ fn Railway.last_match(self, states: Chart, example: [Word], consumed: Size) -> S
 
   matches.sort()
   best =
-    matches.min_by(at => @network.nodes[states.key_at(at).node].action is not :consume(:literal(_)))
+    matches.min_by(at => @network.nodes[states.key_at(at).node].action is :consume(:placeholder(_)))
   best else 0
 }
 

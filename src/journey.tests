@@ -45,3 +45,9 @@ test "a path through 2^60 empty boxes is traced at once" {
   for n in 0..60 { text += "d{n}:\n>>-[d{n + 1}]-[d{n + 1}]-><\n" }
   expect verdict(text + "d60:\n>>-><", "") == "accepted"
 }
+
+test "a stop is shown on a path that took the last word as quoted text, not as a placeholder" {
+  text = "a:\n>>─┬─<w>─=─<w>─x─┬─><\n   ╰─\"k=v\"─y─────╯"
+  expect verdict(text, "k") == `1 words, 3:8: "="`
+  expect verdict(text, "k=v") == `3 words, 3:11: "x" "y"`
+}

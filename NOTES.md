@@ -50,6 +50,8 @@
   beside a word, a placeholder or `[name]` doesn't break the track. A box's bars have to touch it.
 - In ASCII, a `.` or `'` has to be quoted where it could be a damaged corner. That's if it meets one
   of a corner's two tracks, and stands beside another corner, or one space from a corner or a `+`.
+  So does one that lines up with a sign in a word on the next track, such as a `.` over a
+  quoted `+`.
 - A `+` or `┼` crossing is refused as unclear if an arrow lands on it. So is a `+` crossing that's
   directly above another `+`.
 - So is a `+` crossing that touches a `+`, `.` or `'` which would be a turn or a word without it,

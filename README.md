@@ -93,8 +93,8 @@ keep a word whole, so `"+="` on a track matches `+=` there, and not `"+="`.
 **Half a box is refused.** That's an unquoted word whose numbers of `[` and `]` differ, unless it's
 nothing but such brackets. So `[target` is reported, and so are `[-l]` and `[c#-x]` in ASCII, where
 the hyphen is track. `[`, `]]`, `int[]` and `"[x"` are words. A bracket that only touched the box
-doesn't make up the number, so `target][` and `][target` are refused too. Nor do two operators make a
-placeholder of half a box, as in `<= max] >=`.
+doesn't make up the number, so `target][` and `][target` are refused too. Nor do two operators make
+a placeholder of half a box, as in `<= max] >=`.
 
 **A table is prose,** wherever it stands and whatever its cells hold. A paragraph of two lines or
 more is a table if every line begins with `|` in the same column, and its second line has only `|`,

@@ -1,13 +1,12 @@
 # Notes
 
 ## Open questions
-- Rule 12 has an exception that the ticket didn't give. If the box in `[[name]]` or `[ [name] ]`
-  loses a bracket, what's left is a whole box and a lone bracket, which is a sound drawing. Should
-  a lone bracket beside a box have to be quoted?
-- `name][` and `][name` have as many `[` as `]`, but are refused for the sake of rule 12, since
-  they're what's left of `[name][` and `][name]`. `a][b` and `]a[` are words. A placeholder with
-  a `]` in it is refused too if its `<` could be part of an operator, since `<= max] >=` is what's
-  left of `<= [max] >=`. Is that as wanted?
+- A fence that's never closed runs to the end of the manual, as in Markdown, so no later fenced
+  block is read. If it's under no heading of examples, as a line of `~~~~` under a title may be,
+  nothing says so. Should it be reported too, if such a heading follows it?
+- Would an unclosed fence "open a block" if the rest of the manual holds a drawing, a drawing's name,
+  an example line or a heading? It's reported unless one of those is the first thing in it, since
+  otherwise its commands would be skipped in silence.
 
 ## Rules that must always hold
 1. A path never reverses at a junction.
@@ -25,12 +24,19 @@
    or after, and if the first drawing has only `->` left, the diagram before is reported instead.
 10. Adding a table, with or without a line ending in a colon before it, changes no rule, verdict or
     exit code, unless it parts a drawing from its name or from the drawing before it. An example
-    line is still an example, even if it ends in a colon.
+    line is still an example, even if it ends in a colon. Headings and blocks are an exception: a
+    table may part a heading from its block, or end a block or a command, and the line before it
+    may be a heading or a command.
 11. Text with no space in it that's quoted on a track accepts that same text, written without quotes
     and between spaces, in an example.
 12. A box such as `[target]`, with a letter or digit just inside each bracket, is reported if it
     loses one of the two. The exception is where another `[` before it, or `]` after it, takes the
     lost one's place, with no track between.
+13. A finished command in a block gets the verdict and the track that its printed text gets on an
+    example line.
+14. Every line of a block belongs to exactly one command, unless it's blank, a table's, a comment or
+    output.
+15. Reading blocks never changes a printed rule, and never hides or adds a report on a diagram.
 
 ## Other rules
 - The notation is the style of IBM's manuals, in ASCII or in box-drawing characters, and curves that
@@ -73,8 +79,20 @@
   with one name, the second is reported, once, and not used.
 - `,` `;` `(` `)` and `=` are words of their own, except in double quotes or in a comparison such as
   `<=`. A placeholder matches one whole word, even a keyword, but not such bare punctuation.
-- An example is one line, and may be numbered, as in `Example 2:`. `example` and `of` may be in any
-  case. With no words after the colon, it's the empty example, even above a table.
+- `a][b` and `]a[` are words, and a lone bracket beside a box needs no quotes.
+- An example line or a heading may be numbered, as in `Example 2:`. `example` and `of` may be in any
+  case. `Example:` is the empty example if it gets no command, even above a table.
+- A fence is any line that begins with three backticks or tildes, however it's indented. Inside a
+  fenced block, one that doesn't close it is a line like any other, but it ends an indented block.
+- An unclosed fence is reported in column 1, even with `--example` or in a manual with no diagram.
+- A line that ends in a colon is a drawing's name if only blank lines and fences part it from a
+  drawing. Any other may be a command.
+- A command whose heading names no diagram belongs to the diagram above the command, even if that's
+  below the heading, or if a Markdown heading further up names another.
+- Which of the three ways a block is read is decided before any backslash is followed. A line that a
+  backslash carries on to keeps any prompt that it has.
+- A command that's never finished loses a final `;`, like any other that isn't accepted.
+- A command is checked as it's printed, with a space for a tab and `�` for a control character.
 - If several paths would do, one is shown. A diagram that's visited several times is drawn once,
   with all those visits on it.
 - The furthest point is on a path that consumed the most words, at the next fork, word, box or end.

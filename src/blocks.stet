@@ -6,7 +6,7 @@ import ./tables
 import ./words
 
 pub type Block =
-  | heading(row: Int, name: Text)  // copy:
+  | name(row: Int, name: Text)  // copy:
   | drawing(Grid)
   | example(row: Int, of: Text?, text: Text)  // example: COPY a, or example of copy: COPY a
   | prose(row: Int)
@@ -37,7 +37,7 @@ pub fn split(manual: Str) -> List<Block> {
 }
 
 // Blank lines and fences make no block, so they don't part a name from its paragraph.
-fn ends_with_name(blocks: [Block]) -> Bool { blocks.last() is some(:heading(_, _)) }
+fn ends_with_name(blocks: [Block]) -> Bool { blocks.last() is some(:name(_, _)) }
 
 // The row after the paragraph that begins at `top`, if that paragraph is a table.
 fn bottom_of_table(lines: [Str], top: Int, is_under_name: Bool) -> Int? {
@@ -55,7 +55,7 @@ fn is_blank_or_fence(line: Str) -> Bool {
 
 fn one_liner_on(row: Int, line: Str, is_under_name: Bool) -> Block? {
   text = unicode.trim(line)
-  example_on(row, text) else heading_on(row, text, is_under_name)
+  example_on(row, text) else name_on(row, text, is_under_name)
 }
 
 fn paragraph(top: Int, lines: [Str], is_under_name: Bool) -> Block {
@@ -65,11 +65,11 @@ fn paragraph(top: Int, lines: [Str], is_under_name: Bool) -> Block {
   if markers.is_drawing(grid, is_under_name) { :drawing(grid) } else { :prose(top) }
 }
 
-fn heading_on(row: Int, line: Str, is_under_name: Bool) -> Block? {
+fn name_on(row: Int, line: Str, is_under_name: Bool) -> Block? {
   name = try line.strip_suffix(":")
   if is_under_name and is_track_or_branch(line) { return none }
 
-  :heading(row, words.diagram_name(name))
+  :name(row, words.diagram_name(name))
 }
 
 // Taking such a line for a name would hide a damaged drawing, such as `|--KB--:`, or would cut a

@@ -49,14 +49,14 @@ pub fn parse(text: Str) -> Manual {
 // Finds the examples, and each diagram's drawings.
 fn gather(text: Str) -> Manual {
   var manual = Manual { diagrams: Map(), examples: [], problems: [] }
-  var heading: Text? = none, current: Text? = none
+  var last_name: Text? = none, current: Text? = none
   var first_text_row: Int? = none  // of the names and prose since the last drawing
   var is_refused = false           // whether the last diagram had no name of its own
   for block in blocks.split(text) {
-    name_above = heading.take()
+    name_above = last_name.take()
     match block {
-      :heading(row, name) => {
-        heading = name
+      :name(row, name) => {
+        last_name = name
         first_text_row = first_text_row else row
       }
       :example(row, of, example) =>
@@ -84,9 +84,9 @@ fn is_continuation(grid: Grid) -> Bool {
 }
 
 // Returns the name, if it can be used.
-fn Manual.begin_diagram(edit self, heading: Text?, grid: Grid) -> Text? {
+fn Manual.begin_diagram(edit self, name_above: Text?, grid: Grid) -> Text? {
   at = Position { row: grid.top, column: 0 }
-  name = heading else {
+  name = name_above else {
     @problems.push(Problem {
       at,
       message: "this diagram has no name. Put a line such as \"copy:\" above it",

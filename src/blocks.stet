@@ -9,10 +9,10 @@ pub type Block =
   | name(row: Int, name: Text)  // copy:
   | drawing(Grid)
   | example(row: Int, of: Text?, text: Text)  // example: COPY a, or example of copy: COPY a
+  | table(top: Int, bottom: Int)
   | prose(row: Int)
 
-pub fn split(manual: Str) -> List<Block> {
-  lines = manual.trim_prefix("\u{feff}").lines()
+pub fn split(lines: [Str]) -> List<Block> {
   var found = List<Block>(), top = 0, table_bottom: Int? = none
   for row, line in lines {
     is_under_name = ends_with_name(found)
@@ -48,9 +48,11 @@ fn bottom_of_table(lines: [Str], top: Int, is_under_name: Bool) -> Int? {
   if is_whole_paragraph and tables.is_table(lines[top..bottom]) { bottom } else { none }
 }
 
-fn is_blank_or_fence(line: Str) -> Bool {
+fn is_blank_or_fence(line: Str) -> Bool { unicode.trim(line).is_empty() or is_fence(line) }
+
+pub fn is_fence(line: Str) -> Bool {
   text = unicode.trim(line)
-  text.is_empty() or text.starts_with("```") or text.starts_with("~~~")
+  text.starts_with("```") or text.starts_with("~~~")
 }
 
 fn one_liner_on(row: Int, line: Str, is_under_name: Bool) -> Block? {
@@ -59,7 +61,7 @@ fn one_liner_on(row: Int, line: Str, is_under_name: Bool) -> Block? {
 }
 
 fn paragraph(top: Int, lines: [Str], is_under_name: Bool) -> Block {
-  if tables.is_table(lines) { return :prose(top) }
+  if tables.is_table(lines) { return :table(top, top + lines.size) }
 
   grid = Grid(top, lines)
   if markers.is_drawing(grid, is_under_name) { :drawing(grid) } else { :prose(top) }
@@ -79,15 +81,23 @@ fn is_track_or_branch(line: Str) -> Bool {
     or ["│", "└─", "| ", "`-- "].any(branch => line.starts_with(branch))
 }
 
-// An example may be numbered, as in "Example 2.1:".
 fn example_on(row: Int, line: Str) -> Block? {
   (lead, some(text)) = line.cut(':') else return none
+  title = try title_of(lead)
+  if title.is_plural { none } else { :example(row, title.of, unicode.trim(text)) }
+}
+
+// The words that lead in to examples. They may have a number, as in "Example 2.1 of copy".
+pub data Title { is_plural: Bool, of: Text? }
+
+pub fn title_of(lead: Str) -> Title? {
   spaced = unicode.words(lead).join(" ")
   lowered = spaced.lower_ascii()
   (title, lowered_name) = lowered.cut_text(" of ")
-  number = try title.strip_prefix("example")
+  ending = try title.strip_prefix("example")
+  number = ending.trim_prefix("s")
   if not number.chars.all(char => char is '0'..='9' | '.' | '-' | ' ') { return none }
 
   name = lowered_name.map(tail => words.diagram_name(spaced.last_bytes(tail.size)))
-  :example(row, name, unicode.trim(text))
+  Title { is_plural: ending.starts_with("s"), of: name }
 }

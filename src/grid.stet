@@ -46,6 +46,12 @@ pub fn Grid.new(top: Int, lines: [Str]) -> Grid {
 
 pub fn width_of(word: Str) -> Int { cells_of(word).size }
 
+// The column of the first character that isn't a space.
+pub fn indent_of(line: Str) -> Int {
+  (indent, _) = unicode.split_prefix_where(line, char => char.is_space())
+  width_of("{indent}|") - 1
+}
+
 fn cells_of(line: Str) -> List<Cell> {
   var cells = List<Cell>()
 

@@ -458,3 +458,86 @@ test "brackets are still words if they're alone, in pairs or in quotes" with sce
     """
   expect_result(text, CommandResult { stdout })
 }
+
+test "the commands that are indented under a heading are checked" with scenarios {
+  text = """
+    copy:
+    >>-COPY--<file>--TO--<place>-><
+
+    stop:
+    >>-STOP-><
+
+    Examples of copy:
+
+        # The usual way
+        COPY a TO b
+
+        | File | Place |
+        |---|---|
+        | a | b |
+
+        COPY a b
+
+    That is all.
+
+        This is indented prose.
+
+    example: STOP
+    """
+  stdout = """
+    copy ::= "COPY" <file> "TO" <place>
+    stop ::= "STOP"
+
+    accepted (line 10): COPY a TO b
+      copy:
+        >>#COPY##<file>##TO##<place>#><
+
+    rejected (line 16): COPY a b
+      stopped at word 3, "b": expected "TO"
+      copy:
+        >>#COPY##<file>#XTO--<place>-><
+
+    accepted (line 22): STOP
+      stop:
+        >>#STOP#><
+
+    3 examples: 2 accepted, 1 rejected
+
+    """
+  expect_result(text, CommandResult { exit_code: 1, stdout })
+}
+
+test "a diagram may still be named examples" with scenarios {
+  text = """
+    help:
+    >>-HELP--[examples]-><
+
+    examples:
+        >>-EXAMPLES-><
+
+    Example of help:
+    \tHELP EXAMPLES
+    """
+  stdout = """
+    help ::= "HELP" examples
+    examples ::= "EXAMPLES"
+
+    accepted (line 8): HELP EXAMPLES
+      help:
+        >>#HELP##[examples]#><
+      examples:
+            >>#EXAMPLES#><
+
+    1 example: 1 accepted
+
+    """
+  expect_result(text, CommandResult { stdout })
+}
+
+test "a block between two drawings breaks their diagram" with scenarios {
+  expect_result("copy:\n>>-COPY-->\n\nExample:\n    COPY a\n\n>--<file>-><\n", CommandResult {
+    exit_code: 1,
+    stdout: unchecked(5, "COPY a", "copy"),
+    stderr: "-:5:1: this line stands between two drawings of copy and can't be read as one\n",
+  })
+}

@@ -1,6 +1,7 @@
 // Reads a manual's diagrams and examples, and notes what's wrong with the diagrams.
-import ./blocks
+import ./blocks { Block }
 import ./drawing
+import ./example_blocks { ExampleBlock }
 import ./grid { Grid, Position }
 import ./markers
 import ./problem { Problem }
@@ -34,7 +35,11 @@ pub fn parse(text: Str) -> Manual {
     diagram.is_broken() or is_read_from(diagram.route, diagram.drawings)
   }
 
-  var manual = gather(text)
+  lines = text.trim_prefix("\u{feff}").lines()
+  split = blocks.split(lines)
+  var manual = Manual { diagrams: Map(), examples: [], problems: [] }
+  beginnings = manual.gather(split)
+  manual.examples = examples_in(split, example_blocks.find(lines, split), beginnings)
   for name, edit diagram in manual.diagrams {
     diagram.route = route_through(name, diagram) catch problem {
       manual.problems.push(problem)
@@ -46,37 +51,66 @@ pub fn parse(text: Str) -> Manual {
   manual
 }
 
-// Finds the examples, and each diagram's drawings.
-fn gather(text: Str) -> Manual {
-  var manual = Manual { diagrams: Map(), examples: [], problems: [] }
+// The row of a diagram's first drawing. There's no name if it has none of its own.
+data Beginning { row: Int, name: Text? }
+
+// Finds each diagram's drawings. This knows nothing of blocks of examples, so that they can't
+// change a diagram.
+fn Manual.gather(edit self, split: [Block]) -> List<Beginning> {
+  var beginnings = List<Beginning>()
   var last_name: Text? = none, current: Text? = none
   var first_text_row: Int? = none  // of the names and prose since the last drawing
   var is_refused = false           // whether the last diagram had no name of its own
-  for block in blocks.split(text) {
+  for block in split {
     name_above = last_name.take()
     match block {
       :name(row, name) => {
         last_name = name
         first_text_row = first_text_row else row
       }
-      :example(row, of, example) =>
-        manual.examples.push(Example { row, diagram: of else current, text: example })
+      :example(_, _, _) => {}
       :drawing(grid) => {
         text_above = first_text_row.take()
         if current is some(name) and is_continuation(grid) {
-          edit diagram = manual.diagrams[name]
+          edit diagram = @diagrams[name]
           diagram.drawings.push(grid)
           diagram.stray_row = diagram.stray_row else text_above
         } else if not (is_refused and name_above is none and is_continuation(grid)) {
-          current = manual.begin_diagram(name_above, grid)
+          current = @begin_diagram(name_above, grid)
           is_refused = current is none
+          beginnings.push(Beginning { row: grid.top, name: current })
         }
       }
-      :prose(row) => first_text_row = first_text_row else row
+      :prose(row) | :table(row, _) => first_text_row = first_text_row else row
     }
   }
 
-  manual
+  beginnings
+}
+
+// The example lines and the commands of the blocks, in the manual's order.
+fn examples_in(split: [Block], set_out: [ExampleBlock], beginnings: [Beginning]) -> List<Example> {
+  var examples = List<Example>()
+  heading_rows = Set.of(set_out.map(block => block.heading.row))
+  for block in split {
+    if block is :example(row, of, text) and not heading_rows.has(row) {
+      examples.push(Example { row, diagram: of else diagram_above(row, beginnings), text })
+    }
+  }
+
+  for block in set_out {
+    for command in block.commands {
+      diagram = block.heading.of else diagram_above(command.row, beginnings)
+      examples.push(Example { row: command.row, diagram, text: command.text })
+    }
+  }
+
+  examples.sort_by_int(example => example.row else panic("a manual's example has a row"))
+  examples
+}
+
+fn diagram_above(row: Int, beginnings: [Beginning]) -> Text? {
+  beginnings[..beginnings.partition_point(beginning => beginning.row < row)].last()?.name
 }
 
 fn is_continuation(grid: Grid) -> Bool {

@@ -1,0 +1,54 @@
+import ./manual
+
+// Each example's line, diagram and text.
+fn examples(text: Str) -> List<Text> {
+  manual.parse(text).examples.map(example => {
+    row = example.row else panic("a manual's example has a row")
+    "{row + 1} {example.diagram else "?"}: {example.text}".trim_end()
+  })
+}
+
+test "a heading may be plural, numbered or in capitals, and may name a diagram" {
+  lead = each("example", "Examples", "EXAMPLES 1-3", "Example 2.1")
+  expect examples("{lead}:\n\n  A\n\n  B") == ["3 ?: A", "5 ?: B"]
+  expect examples("{lead} of My x : \r\n  A\r\n") == ["2 My-x: A"]
+}
+
+test "other lines that speak of examples are no headings" {
+  expect examples(
+    "{each("Examples", "For example:", "Examples: a", "Exampless:", "Examples of x: a:")}\n  A"
+  ).is_empty()
+}
+
+test "an indented block ends at a fence, or at a line that's no further in than its heading" {
+  expect examples("  Examples:\n   A\n{each("  B", "B", "   ```", "   ~~~")}\n   C") == ["2 ?: A"]
+}
+
+test "indents are measured as on a screen" {
+  expect examples("       Examples:\n\tA") == ["2 ?: A"]
+  expect examples("\tExamples:\n        A").is_empty()
+  expect examples("\u{feff}Examples:\n\u{a0}A") == ["2 ?: A"]
+}
+
+test "text that holds a drawing, its name, an example line or a heading is no block" {
+  expect examples(
+    "Examples:\n  A\n\n{each("  >>-B-><", "  x:\n\n>>-B-><", "   .-<-.\n>>-+-B-+-><")}"
+  ).is_empty()
+  expect examples("Examples:\n  A\n  example: B") == ["3 ?: B"]
+  expect examples("Examples:\n  A\n  {each("Example", "Examples")}:\n    B") == ["4 ?: B"]
+}
+
+test "a command may end in a colon" {
+  expect examples("Examples:\n  A c:\n  B d:\n\nx:\n>>-><") == ["2 ?: A c:", "3 ?: B d:"]
+}
+
+test "a heading that gets no command is the empty example, unless it's plural" {
+  below = each("", "A", "  # A", "  | a |\n  |---|", "  A\n\n  >>-><")
+  expect examples("Example:\n{below}") == ["1 ?:"]
+  expect examples("Examples:\n{below}").is_empty()
+}
+
+test "commands and example lines keep the manual's order, each with the diagram above it" {
+  text = "x:\n>>-><\nExample:\n A\nexample: B\ny:\n>>-><\nExamples:\n C\n\n>>-><\nExamples:\n D"
+  expect examples(text) == ["4 x: A", "5 x: B", "9 y: C", "13 ?: D"]
+}

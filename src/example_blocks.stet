@@ -2,7 +2,8 @@
 import unicode
 import ./blocks { Block }
 import ./commands { Command, Line }
-import ./grid
+import ./grid { Position }
+import ./problem { Problem }
 
 // `of` is the diagram that it names.
 pub data Heading { row: Int, of: Text? }
@@ -14,18 +15,41 @@ type Role = plain | in_table | reserved
 
 data Page { lines: [Str], roles: List<Role> }
 
-// Returns the blocks that have a command, in order. `split` is what `blocks.split` made of the
-// lines.
-pub fn find(lines: [Str], split: [Block]) -> List<ExampleBlock> {
+// The blocks that have a command, in order. An unclosed fence runs to the end of the manual, so
+// there's at most one.
+pub data Found { blocks: List<ExampleBlock> = [], unclosed_fence: Problem? = none }
+
+// `split` is what `blocks.split` made of the lines.
+pub fn find(lines: [Str], split: [Block]) -> Found {
   page = Page { lines, roles: roles_of(lines, split) }
-  var found = List<ExampleBlock>()
+  var found = Found {}
+  var last_heading: Heading? = none  // if only blank lines have followed it
+  var fence_bottom = 0               // the row after the latest pair of fences
   for row, line in lines {
-    if heading_on(row, line) is some(heading) and page.indented_block(heading) is some(block) {
-      found.push(block)
+    if is_blank(line) { continue }
+
+    heading_above = replace(edit last_heading, heading_on(row, line))
+    if last_heading is some(heading) {
+      if page.indented_block(heading) is some(block) { found.blocks.push(block) }
+    } else if row >= fence_bottom and blocks.is_fence(line) {
+      closing = closing_row(lines, row)
+      fence_bottom = if closing is some(last) { last + 1 } else { lines.size }
+      if heading_above is some(heading) { found.add_fenced(page, heading, row, closing) }
     }
   }
 
   found
+}
+
+fn Found.add_fenced(edit self, page: Page, heading: Heading, opening: Int, closing: Int?) {
+  if closing is some(bottom) {
+    if page.block(heading, opening + 1, bottom) is some(block) { @blocks.push(block) }
+  } else if page.could_begin_block(opening + 1) {
+    @unclosed_fence = Problem {
+      at: Position { row: opening, column: 0 },
+      message: "this fence is never closed, so its examples aren't checked",
+    }
+  }
 }
 
 fn roles_of(lines: [Str], split: [Block]) -> List<Role> {
@@ -64,10 +88,33 @@ fn Page.indented_block(self, heading: Heading) -> ExampleBlock? {
 }
 
 fn is_within(line: Str, margin: Int) -> Bool {
-  unicode.trim(line).is_empty() or (grid.indent_of(line) > margin and not blocks.is_fence(line))
+  is_blank(line) or (grid.indent_of(line) > margin and not blocks.is_fence(line))
+}
+
+fn is_blank(line: Str) -> Bool { unicode.trim(line).is_empty() }
+
+// A fence is closed by a line of only its own character, at least as many.
+fn closing_row(lines: [Str], opening: Int) -> Int? {
+  text = unicode.trim(lines[opening])
+  sign = Char(text[0])
+  (fence, _) = unicode.split_prefix_where(text, char => char == sign)
+  for row in opening + 1..lines.size {
+    other = unicode.trim(lines[row])
+    if other.starts_with(fence) and other.chars.all(char => char == sign) { return row }
+  }
+
+  none
+}
+
+// Text that begins with a reserved line is no block, wherever it was meant to end.
+fn Page.could_begin_block(self, top: Int) -> Bool {
+  offset = @lines[top..].find_where(line => not is_blank(line)) else return true
+  @roles[top + offset] is not :reserved
 }
 
 fn Page.block(self, heading: Heading, top: Int, bottom: Int) -> ExampleBlock? {
+  if @roles[top..bottom].has(:reserved) { return none }
+
   var lines = List<Line>()
   for row in top..bottom {
     lines.push(Line { text: unicode.trim(@lines[row]), is_in_table: @roles[row] is :in_table })

@@ -52,3 +52,40 @@ test "commands and example lines keep the manual's order, each with the diagram 
   text = "x:\n>>-><\nExample:\n A\nexample: B\ny:\n>>-><\nExamples:\n C\n\n>>-><\nExamples:\n D"
   expect examples(text) == ["4 x: A", "5 x: B", "9 y: C", "13 ?: D"]
 }
+
+test "a fenced block begins on the first line after its heading that isn't blank" {
+  fence = each("```", "~~~", "    ````")
+  expect examples("Example:\n\n{fence}sh\nA\n\n  B\n{fence}\n  C") == ["4 ?: A", "6 ?: B"]
+  expect examples("Examples:\n{fence}\nA\n{fence}\n{fence}\nB\n{fence}") == ["3 ?: A"]
+  expect examples("Examples:\nProse.\n{fence}\nA\n{fence}").is_empty()
+}
+
+test "a fence is closed by a line of only its own character, at least as many" {
+  other = each("```", "~~~~", "````sh", "```` `")
+  closing = each("````", " ````` ")
+  expect examples("Examples:\n````\n{other}\nA\n{closing}\nB") == ["3 ?: {other}", "4 ?: A"]
+}
+
+test "a heading between fences may have an indented block, but no fenced one" {
+  expect examples("Examples:\n```\nA\nExample:\n  B\n```") == ["5 ?: B"]
+  expect examples("````\nExamples:\n```\nA\n```\n````").is_empty()
+}
+
+test "a fenced drawing, name or example line makes no block" {
+  expect examples("Examples:\n```\nA\n{each("x:\n>>-><\n```", "x:\n```\n>>-><")}").is_empty()
+  expect examples("Examples:\n```\nA\nexample: B\n```") == ["4 ?: B"]
+}
+
+fn problem_lines(text: Str) -> List<Int> {
+  manual.parse(text).problems.map(problem => problem.at.row + 1)
+}
+
+test "an unclosed fence under a heading is reported, whatever comes later" {
+  expect problem_lines("Examples:\n\n```{each("", "\nA", "\nA\n\nx:\n>>-><\nexample: B")}") == [3]
+  expect examples("Example:\n```\nA\nexample: B\nExamples:\n  C") == ["1 ?:", "4 ?: B", "6 ?: C"]
+}
+
+test "an unclosed fence that would open no block isn't reported" {
+  text = each("```\nA", "Notes:\n```\nA", "examples:\n```\n\n>>-><", "Examples:\n```\nexample: A")
+  expect problem_lines(text).is_empty()
+}

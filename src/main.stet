@@ -41,7 +41,7 @@ fn main() -> u8 {
     io.print_error(printf.replace_control_chars("{options.manual.text()}:{problem.describe()}"))
   }
 
-  if parsed.diagrams.is_empty() and parsed.problems.is_empty() {
+  if not parsed.has_drawing {
     return io.report(1, "railroad: found no diagram. A track starts with >>- and ends with -><")
   }
 

@@ -541,3 +541,59 @@ test "a block between two drawings breaks their diagram" with scenarios {
     stderr: "-:5:1: this line stands between two drawings of copy and can't be read as one\n",
   })
 }
+
+test "a closing fence opens no block, and a block holds no heading" with scenarios {
+  text = """
+    ```text
+    list:
+    >>-+------+-><
+       '-LIST-'
+
+    example:
+    ```
+    This is prose.
+    ```
+    So is this.
+    ```
+
+    Examples:
+      List everything.
+      Example 1:
+        LIST
+    """
+  stdout = """
+    list ::= "LIST"?
+
+    accepted (line 6):
+      list:
+        >>#+######+#><
+           '-LIST-'
+
+    accepted (line 16): LIST
+      list:
+        >>#+------+#><
+           '#LIST#'
+
+    2 examples: 2 accepted
+
+    """
+  expect_result(text, CommandResult { stdout })
+}
+
+const unclosed_fence = "this fence is never closed, so its examples aren't checked\n"
+
+test "an unclosed fence fails the run" with scenarios {
+  expect_result("{copying}Examples:\n```\nCOPY a\n", CommandResult {
+    exit_code: 1,
+    stdout: "{copying_rule}\nno examples\n",
+    stderr: "-:5:1: {unclosed_fence}",
+  })
+}
+
+test "an unclosed fence doesn't hide that there's no diagram" with scenarios {
+  expect_result("Examples:\n```\nCOPY a\n", CommandResult {
+    exit_code: 1,
+    stderr: "-:2:1: {unclosed_fence}"
+      + "railroad: found no diagram. A track starts with >>- and ends with -><\n",
+  })
+}

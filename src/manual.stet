@@ -22,7 +22,12 @@ pub fn Diagram.is_broken(self) -> Bool { @route.is_empty() }
 // One that's given on the command line has no row.
 pub data Example { row: Int?, diagram: Text?, text: Text }
 
-pub data Manual { diagrams: Map<Text, Diagram>, examples: List<Example>, problems: List<Problem> }
+pub data Manual {
+  diagrams: Map<Text, Diagram>,
+  examples: List<Example>,
+  problems: List<Problem>,
+  has_drawing: Bool = false,
+}
 
 pub fn parse(text: Str) -> Manual {
   // Every box that names no diagram is reported.
@@ -39,7 +44,12 @@ pub fn parse(text: Str) -> Manual {
   split = blocks.split(lines)
   var manual = Manual { diagrams: Map(), examples: [], problems: [] }
   beginnings = manual.gather(split)
-  manual.examples = examples_in(split, example_blocks.find(lines, split), beginnings)
+  manual.has_drawing = not beginnings.is_empty()
+
+  set_out = example_blocks.find(lines, split)
+  manual.examples = examples_in(split, set_out.blocks, beginnings)
+  if set_out.unclosed_fence is some(problem) { manual.problems.push(problem) }
+
   for name, edit diagram in manual.diagrams {
     diagram.route = route_through(name, diagram) catch problem {
       manual.problems.push(problem)

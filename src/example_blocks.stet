@@ -24,6 +24,7 @@ pub fn find(lines: [Str], split: [Block]) -> Found {
   page = Page { lines, roles: roles_of(lines, split) }
   var found = Found {}
   var last_heading: Heading? = none  // if only blank lines have followed it
+  var section: Heading? = none       // the latest Markdown heading, if it's one of examples
   var fence_bottom = 0               // the row after the latest pair of fences
   for row, line in lines {
     if is_blank(line) { continue }
@@ -31,10 +32,18 @@ pub fn find(lines: [Str], split: [Block]) -> Found {
     heading_above = replace(edit last_heading, heading_on(row, line))
     if last_heading is some(heading) {
       if page.indented_block(heading) is some(block) { found.blocks.push(block) }
-    } else if row >= fence_bottom and blocks.is_fence(line) {
+    }
+
+    if row < fence_bottom { continue }
+
+    if markdown_title(line) is some(title) {
+      section = heading_of(row, title.trim_suffix(":"))
+    } else if blocks.is_fence(line) {
       closing = closing_row(lines, row)
       fence_bottom = if closing is some(last) { last + 1 } else { lines.size }
-      if heading_above is some(heading) { found.add_fenced(page, heading, row, closing) }
+      if (heading_above else section) is some(heading) {
+        found.add_fenced(page, heading, row, closing)
+      }
     }
   }
 
@@ -71,8 +80,20 @@ fn roles_of(lines: [Str], split: [Block]) -> List<Role> {
 }
 
 fn heading_on(row: Int, line: Str) -> Heading? {
-  (lead, some("")) = unicode.trim(line).cut(':') else return none
+  heading_of(row, try unicode.trim(line).strip_suffix(":"))
+}
+
+fn heading_of(row: Int, lead: Str) -> Heading? {
+  if lead.has(':') { return none }
+
   Heading { row, of: (try blocks.title_of(lead)).of }
+}
+
+// What follows the `#`s and the space of a Markdown heading.
+fn markdown_title(line: Str) -> Str? {
+  if not line.starts_with("#") { return none }
+
+  unicode.trim(try line.trim_start_chars("#").strip_prefix(" "))
 }
 
 fn Page.indented_block(self, heading: Heading) -> ExampleBlock? {

@@ -89,3 +89,32 @@ test "an unclosed fence that would open no block isn't reported" {
   text = each("```\nA", "Notes:\n```\nA", "examples:\n```\n\n>>-><", "Examples:\n```\nexample: A")
   expect problem_lines(text).is_empty()
 }
+
+test "a Markdown heading has every fenced block up to the next, and no indented one" {
+  title = each("# Examples", "## Example 2:", "#######  EXAMPLES : ")
+  next = each("# Notes", "#### Notes", "# ")
+  expect examples("{title}\n  A\n```\nB\n```\nProse.\n~~~\nC\n~~~\n{next}\n```\nD\n```")
+    == ["4 ?: B", "8 ?: C"]
+}
+
+test "a Markdown heading is unindented, has a space and is outside fences" {
+  other = each(" ## Examples", "##Examples", "##", "~~~\n## Examples\n~~~")
+  expect examples("{other}\n```\nA\n```").is_empty()
+  expect examples("## Examples of x\n{other}\n```\nA\n```") == ["{other.lines().size + 3} x: A"]
+}
+
+test "a Markdown heading with other words has no block, and none is the empty example" {
+  title = each("## More examples", "## Example: A", "## Examples of x: A")
+  expect examples("{title}\n```\nA\n```\n## Example:").is_empty()
+}
+
+test "a block is read once, for its nearest heading" {
+  expect examples("y:\n>>-><\n\n## Examples of x\nExample:\n```\nA\n```\n```\nB\n```")
+    == ["7 y: A", "10 x: B"]
+  expect problem_lines("## Examples\nExample:\n```\nA") == [3]
+}
+
+test "a diagram under a Markdown heading takes the commands below it" {
+  expect examples("## Examples\n```\nA\n```\n```\nx:\n>>-><\n```\n```\nB\n```")
+    == ["3 ?: A", "10 x: B"]
+}

@@ -5,25 +5,70 @@ import unicode
 // A line of a block, trimmed.
 pub data Line { text: Str, is_in_table: Bool }
 
-pub data Command { row: Int, text: Text }
+// What one line adds to its command. It's empty if the line has only a backslash.
+pub data Part { row: Int, text: Text }
+
+pub data Command { parts: List<Part>, is_finished: Bool } where parts.size > 0
+
+pub fn Command.row(self) -> Int { @parts[0].row }
+
+pub fn Command.joined(self) -> Text {
+  @parts.map(part => part.text).filter(text => not text.is_empty()).join(" ")
+}
+
+// What marks off the commands of a block.
+type Layout = prompts | lines
 
 // The block's first line is row `top` of the manual.
 pub fn split(top: Int, lines: [Line]) -> List<Command> {
-  var found = List<Command>()
+  layout = layout_of(lines)
+  var found = List<Command>(), is_carried_on = false
   for index, line in lines {
-    if not line.is_skipped() {
-      found.push(Command { row: top + index, text: as_printed(line.text) })
+    if line.text.is_empty() { is_carried_on = false }
+    if not is_carried_on and (line.is_skipped() or line.is_output(layout)) { continue }
+
+    text = if is_carried_on { line.text } else { after_prompt(line.text) else line.text }
+    part = Part { row: top + index, text: as_printed(unicode.trim(text.trim_suffix("\\"))) }
+    is_finished = not line.carries_on()
+    if is_carried_on {
+      edit command = found[found.size - 1]
+      command.parts.push(part)
+      command.is_finished = is_finished
+    } else {
+      found.push(Command { parts: [part], is_finished })
     }
+
+    is_carried_on = line.carries_on()
   }
 
   found
 }
+
+fn layout_of(lines: [Line]) -> Layout {
+  if lines.any(line => not line.is_skipped() and line.has_prompt()) { return :prompts }
+
+  :lines
+}
+
+fn Line.carries_on(self) -> Bool { @text.ends_with("\\") }
+
+fn Line.has_prompt(self) -> Bool { after_prompt(@text) is not none }
+
+fn Line.is_output(self, layout: Layout) -> Bool { layout is :prompts and not @has_prompt() }
 
 fn Line.is_skipped(self) -> Bool { @text.is_empty() or @is_in_table or is_comment(@text) }
 
 fn is_comment(text: Str) -> Bool {
   (first_word, _) = unicode.split_prefix_where(text, char => not char.is_space())
   first_word.starts_with("#") or first_word == "--"
+}
+
+const letters = ascii_set_where(char => char is 'a'..='z' | 'A'..='Z')
+
+// Returns none unless the text begins with a prompt, such as "$ " or "sql> ".
+fn after_prompt(text: Str) -> Str? {
+  rest = text.trim_start_chars(letters)
+  rest.strip_prefix(if rest.size == text.size { "$ " } else { "> " })
 }
 
 // What's checked has to be what's printed, even if there's a tab between quotes.

@@ -597,3 +597,34 @@ test "an unclosed fence doesn't hide that there's no diagram" with scenarios {
       + "railroad: found no diagram. A track starts with >>- and ends with -><\n",
   })
 }
+
+test "an unfinished command isn't checked, and an unclosed fence gives none" with scenarios {
+  text = """
+    copy:
+    >>-COPY--<file>--TO--<place>-><
+
+    Examples:
+      COPY a TO \\
+
+      COPY c TO d
+
+    Examples:
+    ````
+    COPY e TO f
+    ```
+    """
+  stdout = """
+    copy ::= "COPY" <file> "TO" <place>
+
+    not checked (line 5): COPY a TO
+      it's never finished
+
+    accepted (line 7): COPY c TO d
+      copy:
+        >>#COPY##<file>##TO##<place>#><
+
+    2 examples: 1 accepted, 1 not checked
+
+    """
+  expect_result(text, CommandResult { exit_code: 1, stdout, stderr: "-:10:1: {unclosed_fence}" })
+}

@@ -1,5 +1,6 @@
 // Reads a manual's diagrams and examples, and notes what's wrong with the diagrams.
 import ./blocks { Block }
+import ./commands { Command }
 import ./drawing
 import ./example_blocks { ExampleBlock }
 import ./grid { Grid, Position }
@@ -19,8 +20,10 @@ pub type Diagram {
 
 pub fn Diagram.is_broken(self) -> Bool { @route.is_empty() }
 
-// One that's given on the command line has no row.
-pub data Example { row: Int?, diagram: Text?, text: Text }
+// One that's given on the command line has no row. One from a block has a `command`.
+pub data Example { row: Int?, diagram: Text?, text: Text, command: Command? = none }
+
+pub fn Example.is_finished(self) -> Bool { @command?.is_finished != false }
 
 pub data Manual {
   diagrams: Map<Text, Diagram>,
@@ -110,8 +113,8 @@ fn examples_in(split: [Block], set_out: [ExampleBlock], beginnings: [Beginning])
 
   for block in set_out {
     for command in block.commands {
-      diagram = block.heading.of else diagram_above(command.row, beginnings)
-      examples.push(Example { row: command.row, diagram, text: command.text })
+      diagram = block.heading.of else diagram_above(command.row(), beginnings)
+      examples.push(Example { row: command.row(), diagram, text: command.joined(), command })
     }
   }
 

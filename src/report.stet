@@ -34,7 +34,8 @@ pub fn check(
 
   // An example that can be checked is accepted if a complete path consumes all its words, and is
   // rejected if none does.
-  claim if example.diagram is some(name)
+  claim if example.is_finished()
+      and example.diagram is some(name)
       and diagrams.get(name) is some(diagram)
       and not diagram.is_broken()
       and words.split(example.text) returns given {
@@ -43,6 +44,7 @@ pub fn check(
     result.0 == :unchecked
   }
 
+  if not example.is_finished() { return unchecked(example, "it's never finished") }
   name = example.diagram else return unchecked(example, "it has no diagram")
   given = words.split(example.text) catch _ { return unchecked(example, "a quote is never closed") }
   if not diagrams.has(name) { return unchecked(example, "there's no diagram named {name}") }

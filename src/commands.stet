@@ -16,6 +16,19 @@ pub fn Command.joined(self) -> Text {
   @parts.map(part => part.text).filter(text => not text.is_empty()).join(" ")
 }
 
+// The row that a character of the joined text comes from, if the command has several.
+pub fn Command.row_of(self, char_index: Int) -> Int? {
+  if @parts.size == 1 { return none }
+
+  var end = 0
+  for part in @parts {
+    if not part.text.is_empty() { end += part.text.char_count() + 1 }
+    if char_index < end { return part.row }
+  }
+
+  panic("the character is in the joined text")
+}
+
 // What marks off the commands of a block.
 type Layout = prompts | lines
 

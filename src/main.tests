@@ -628,3 +628,24 @@ test "an unfinished command isn't checked, and an unclosed fence gives none" wit
     """
   expect_result(text, CommandResult { exit_code: 1, stdout, stderr: "-:10:1: {unclosed_fence}" })
 }
+
+// The report on a block of commands, after its rule.
+fn report_on(track: Str, block: Str) -> List<Text> {
+  stdout = run_command("-", input: "x:\n>>-{track}-><\nExamples:\n```\n{block}\n```").stdout
+  stdout.lines()[2..].map(line => "{line}")
+}
+
+test "a stop in a command of several lines gives the line where its word begins" with scenarios {
+  (block, stop) = each(
+    ("B \\\nb", `1, "B" (line 5)`),
+    ("\\\n\\\nB", `1, "B" (line 7)`),
+    ("sql> A 名前名前 \\\nc", `3, "c" (line 6)`),
+    ("A b,\\\nc", `3, "," (line 5)`),
+    ("A b \"\\\nc\"", `3, " c" (line 5)`),
+    ("A \"b \\\nb\" c \\\nd", `3, "c" (line 6)`),
+    ("A b c", `3, "c"`),
+  )
+  with_tool(() => {
+    expect report_on("A--<b>", block)[1].starts_with("  stopped at word {stop}: ")
+  })
+}

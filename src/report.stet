@@ -53,7 +53,7 @@ pub fn check(
 
   verdict: Verdict = if journey.stop is none { :accepted } else { :rejected }
   var text = title(example, verdict)
-  if journey.stop is some(stop) { text.add(line("  {explain(stop, given)}")) }
+  if journey.stop is some(stop) { text.add(line("  {explain(stop, example, given)}")) }
 
   for index in journey.taken.keys().sorted() {
     text.add(line("  {diagrams.key_at(index)}:"))
@@ -75,13 +75,17 @@ fn unchecked(example: Example, reason: Str) -> (Verdict, Text) {
 }
 
 fn title(example: Example, verdict: Verdict) -> Text {
-  source = if example.row is some(row) { " (line {row + 1})" } else { "" }
-  "\n" + line("{verdict.text}{source}: {example.text.replace("\t", " ")}".trim_end())
+  "\n" + line("{verdict.text}{source(example.row)}: {example.text.replace("\t", " ")}".trim_end())
 }
 
-fn explain(stop: Stop, given: [Word]) -> Text {
+fn source(row: Int?) -> Text {
+  if row is some(known) { " (line {known + 1})" } else { "" }
+}
+
+fn explain(stop: Stop, example: Example, given: [Word]) -> Text {
   place = match given.get(stop.consumed) {
     some(word) => "stopped at word {stop.consumed + 1}, {words.quoted(word.text)}"
+      + source(example.command?.row_of(word.start))
     none => "ran out of words"
   }
 

@@ -8,7 +8,8 @@ pub fn is_punctuation(before: Char, char: Char, after: Char) -> Bool {
   char is ',' | ';' | '(' | ')' or (char == '=' and not is_comparison)
 }
 
-pub data Word { text: Text, is_punctuation: Bool = false }
+// `start` is how many characters of the example come before the word.
+pub data Word { text: Text, is_punctuation: Bool = false, start: Int = 0 }
 
 // The words of some quoted text. They're read from the left, whichever way its track runs.
 pub type Phrase = List<Text> where it.size > 1
@@ -93,22 +94,24 @@ pub data OpenQuote {}
 
 // Splits an example at spaces and punctuation, except between double quotes.
 pub fn split(example: Str) -> List<Word> {
-  var found = List<Word>(), current: Text? = none, is_quoted = false
+  var found = List<Word>(), current: Word? = none, is_quoted = false
   chars = example.char_list()
   for at, char in chars {
     stands_alone = is_punctuation(chars.get(at - 1) else ' ', char, chars.get(at + 1) else ' ')
     if not is_quoted and (char.is_space() or stands_alone) {
-      if current.take() is some(text) { found.push(Word { text }) }
-      if stands_alone { found.push(Word { text: "{char}", is_punctuation: true }) }
+      if current.take() is some(word) { found.push(word) }
+      if stands_alone {
+        found.push(Word { text: "{char}", is_punctuation: true, start: at })
+      }
     } else {
-      var text = current.take() else ""
-      if char == '"' { is_quoted = not is_quoted } else { text.push_char(char) }
-      current = text
+      var word = current.take() else Word { text: "", start: at }
+      if char == '"' { is_quoted = not is_quoted } else { word.text.push_char(char) }
+      current = word
     }
   }
 
   if is_quoted { fail OpenQuote {} }
-  if current is some(text) { found.push(Word { text }) }
+  if current is some(word) { found.push(word) }
 
   found
 }

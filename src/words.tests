@@ -12,6 +12,10 @@ test "quotes keep a word whole" {
   expect texts(`say "a`) fails OpenQuote {}
 }
 
+test "a word starts at its first character, even if that's a quote" {
+  expect split(` é,"a b" ""`).map(word => word.start) == [1, 2, 3, 9]
+}
+
 test "a placeholder matches any word but bare punctuation" {
   expect split(`a , ","`).map(word => Symbol.placeholder("x").matches([word]))
     == [true, false, true]

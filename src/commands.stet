@@ -30,20 +30,26 @@ pub fn Command.row_of(self, char_index: Int) -> Int? {
 }
 
 // What marks off the commands of a block.
-type Layout = prompts | lines
+type Layout = prompts | semicolons | lines
 
 // The block's first line is row `top` of the manual.
 pub fn split(top: Int, lines: [Line]) -> List<Command> {
   layout = layout_of(lines)
-  var found = List<Command>(), is_carried_on = false
+  var found = List<Command>()
+  var is_open = false        // whether the last command may have more lines
+  var is_carried_on = false  // whether it takes the next line, even if that's a comment or output
   for index, line in lines {
-    if line.text.is_empty() { is_carried_on = false }
+    if line.text.is_empty() {
+      is_open = false
+      is_carried_on = false
+    }
+
     if not is_carried_on and (line.is_skipped() or line.is_output(layout)) { continue }
 
-    text = if is_carried_on { line.text } else { after_prompt(line.text) else line.text }
+    text = if is_open { line.text } else { after_prompt(line.text) else line.text }
     part = Part { row: top + index, text: as_printed(unicode.trim(text.trim_suffix("\\"))) }
     is_finished = not line.carries_on()
-    if is_carried_on {
+    if is_open {
       edit command = found[found.size - 1]
       command.parts.push(part)
       command.is_finished = is_finished
@@ -52,6 +58,7 @@ pub fn split(top: Int, lines: [Line]) -> List<Command> {
     }
 
     is_carried_on = line.carries_on()
+    is_open = is_carried_on or (layout is :semicolons and not line.has_semicolon())
   }
 
   found
@@ -59,11 +66,14 @@ pub fn split(top: Int, lines: [Line]) -> List<Command> {
 
 fn layout_of(lines: [Line]) -> Layout {
   if lines.any(line => not line.is_skipped() and line.has_prompt()) { return :prompts }
+  if lines.any(line => not line.is_skipped() and line.has_semicolon()) { return :semicolons }
 
   :lines
 }
 
 fn Line.carries_on(self) -> Bool { @text.ends_with("\\") }
+
+fn Line.has_semicolon(self) -> Bool { @text.ends_with(";") }
 
 fn Line.has_prompt(self) -> Bool { after_prompt(@text) is not none }
 

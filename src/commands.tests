@@ -40,3 +40,13 @@ test "a command is unfinished if a blank line or the block's end follows its bac
   expect found.map(command => command.joined()) == ["A", "B b", "C c"]
   expect found.map(command => command.is_finished) == [false, true, false]
 }
+
+test "if any line ends in a semicolon, a command runs to the next, a blank line or the end" {
+  expect texts("A\n# a;\nb;\nC; D\nd\n\nE\ne") == ["A b;", "C; D d", "E e"]
+  expect texts("A; \\\n# a\nb \\\n# c;\nD;") == ["A; # a b # c;", "D;"]
+}
+
+test "a semicolon joins no lines if it's in a comment or a table, or if there's a prompt" {
+  expect texts("A\nB\n{each("# a;", "-- a;", "| a;")}") == ["A", "B"]
+  expect texts("sql> A\nb;\nsql> C;") == ["A", "C;"]
+}

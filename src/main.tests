@@ -649,3 +649,171 @@ test "a stop in a command of several lines gives the line where its word begins"
     expect report_on("A--<b>", block)[1].starts_with("  stopped at word {stop}: ")
   })
 }
+
+test "a session's prompts and output are left out" with scenarios {
+  text = """
+    copy:
+    >>-COPY--<file>--TO--<place>-><
+
+    Example 1:
+    ```console
+    $ COPY \\
+        #notes \\
+        TO b
+    Copied to C:\\
+    tsm> COPY c TO d;
+    1 file copied;
+    ```
+    """
+  stdout = """
+    copy ::= "COPY" <file> "TO" <place>
+
+    accepted (line 6): COPY #notes TO b
+      copy:
+        >>#COPY##<file>##TO##<place>#><
+
+    accepted (line 10): COPY c TO d
+      copy:
+        >>#COPY##<file>##TO##<place>#><
+
+    2 examples: 2 accepted
+
+    """
+  expect_result(text, CommandResult { stdout })
+}
+
+test "statements run over several lines, up to their semicolons" with scenarios {
+  text = """
+    select:
+               .-,--------.
+               V          |
+    >>-SELECT----<column>-+--FROM--<table>-><
+
+    Examples:
+      -- One comma too many.
+      SELECT name,
+        FROM people;
+      SELECT name,
+        -- in years;
+        age
+      FROM people ;
+      SELECT name
+      FROM
+
+      SELECT age FROM pets
+    """
+  stdout = """
+    select ::= "SELECT" <column> ("," <column>)* "FROM" <table>
+
+    rejected (line 8): SELECT name, FROM people
+      stopped at word 5, "people" (line 9): expected one of ",", "FROM"
+      select:
+                   .#,########.
+                   V          #
+        >>#SELECT####<column>#X--FROM--<table>-><
+
+    accepted (line 10): SELECT name, age FROM people
+      select:
+                   .#,########.
+                   V          #
+        >>#SELECT####<column>#+##FROM##<table>#><
+
+    rejected (line 14): SELECT name FROM
+      ran out of words: expected <table>
+      select:
+                   .-,--------.
+                   V          |
+        >>#SELECT####<column>#+##FROM#X<table>-><
+
+    accepted (line 17): SELECT age FROM pets
+      select:
+                   .-,--------.
+                   V          |
+        >>#SELECT####<column>#+##FROM##<table>#><
+
+    4 examples: 2 accepted, 2 rejected
+
+    """
+  expect_result(text, CommandResult { exit_code: 1, stdout })
+}
+
+test "a section of examples has its fenced blocks, but not another heading's" with scenarios {
+  text = """
+    copy:
+    >>-COPY--<file>--TO--<place>-><
+
+    ## Examples
+
+    Copy one file:
+
+    ```sh
+    # Example 1
+    COPY a TO b
+    ```
+
+    Example of commit:
+
+    ```
+    COMMIT;
+    ```
+
+    And another file:
+
+    ~~~
+    COPY c TO d
+    ~~~
+
+    ## Committing
+
+    ```
+    Not an example.
+    ```
+
+    commit:
+    >>-COMMIT--;-><
+    """
+  stdout = """
+    copy ::= "COPY" <file> "TO" <place>
+    commit ::= "COMMIT" ";"
+
+    accepted (line 10): COPY a TO b
+      copy:
+        >>#COPY##<file>##TO##<place>#><
+
+    accepted (line 16): COMMIT;
+      commit:
+        >>#COMMIT##;#><
+
+    accepted (line 22): COPY c TO d
+      copy:
+        >>#COPY##<file>##TO##<place>#><
+
+    3 examples: 3 accepted
+
+    """
+  expect_result(text, CommandResult { stdout })
+}
+
+test "one final semicolon is left off, unless the command is accepted with it" with scenarios {
+  (track, block, title) = each(
+    ("A--;", "A ;", "accepted (line 5): A ;"),
+    ("A--;", "A;;", "accepted (line 5): A;"),
+    ("A--;", "B;", "rejected (line 5): B"),
+    ("A", "A\n;", "accepted (line 5): A"),
+    ("A", "A;;", "rejected (line 5): A;"),
+    ("", ";", "accepted (line 5):"),
+    ("A", "\"A;", "not checked (line 5): \"A"),
+    ("A--;", "A; \\", "not checked (line 5): A"),
+  )
+  with_tool(() => { expect report_on(track, block)[0] == title })
+}
+
+test "an example line and --example keep their semicolons, and --example replaces blocks"
+    with scenarios {
+  text = "x:\n>>-A-><\nexample: A;\nExamples:\n  A"
+  with_tool(() => {
+    expect run_command("-", input: text).stdout.contains("\nrejected (line 3): A;\n")
+    stdout = run_command("- -e A;", input: text).stdout
+    expect stdout.contains("\nrejected: A;\n") and stdout.ends_with("\n1 example: 1 rejected\n")
+  })
+}

@@ -1,4 +1,5 @@
 // Reads a manual's diagrams and examples, and notes what's wrong with the diagrams.
+import unicode
 import ./blocks { Block }
 import ./commands { Command }
 import ./drawing
@@ -24,6 +25,13 @@ pub fn Diagram.is_broken(self) -> Bool { @route.is_empty() }
 pub data Example { row: Int?, diagram: Text?, text: Text, command: Command? = none }
 
 pub fn Example.is_finished(self) -> Bool { @command?.is_finished != false }
+
+// Returns none unless this is a block's command that ends in a semicolon.
+pub fn Example.without_semicolon(self) -> Example? {
+  if @command is none { return none }
+
+  Example { ..self, text: unicode.trim(try @text.strip_suffix(";")) }
+}
 
 pub data Manual {
   diagrams: Map<Text, Diagram>,

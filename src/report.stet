@@ -23,6 +23,20 @@ pub fn rules(diagrams: Map<Text, Diagram>) -> Text {
   text
 }
 
+// An example that can be checked is accepted if a complete path consumes all its words, and is
+// rejected if none does.
+spec fn is_verdict_on(verdict: Verdict, diagrams: Map<Text, Diagram>, example: Example) -> Bool {
+  if example.is_finished()
+      and example.diagram is some(name)
+      and diagrams.get(name) is some(diagram)
+      and not diagram.is_broken()
+      and words.split(example.text) returns given {
+    verdict == if allows(diagrams, diagram.route, given) { :accepted } else { :rejected }
+  } else {
+    verdict == :unchecked
+  }
+}
+
 // An example's verdict, and the paragraph that shows why.
 pub fn check(
   diagrams: Map<Text, Diagram>,
@@ -32,17 +46,33 @@ pub fn check(
 ) -> (Verdict, Text) {
   proved require identical(railway.diagrams, diagrams)
 
-  // An example that can be checked is accepted if a complete path consumes all its words, and is
-  // rejected if none does.
-  claim if example.is_finished()
-      and example.diagram is some(name)
-      and diagrams.get(name) is some(diagram)
-      and not diagram.is_broken()
-      and words.split(example.text) returns given {
-    result.0 == if allows(diagrams, diagram.route, given) { :accepted } else { :rejected }
+  // An example that isn't from a block is checked just as it's written.
+  claim if example.command is none { is_verdict_on(result.0, diagrams, example) }
+
+  // A command's final semicolon is left off, unless the diagram accepts the command with it.
+  claim if example.without_semicolon() is some(shorter)
+      and not is_verdict_on(:accepted, diagrams, example) {
+    is_verdict_on(result.0, diagrams, shorter)
   } else {
-    result.0 == :unchecked
+    is_verdict_on(result.0, diagrams, example)
   }
+
+  as_written = check_as_written(diagrams, railway, example, has_color)
+  if as_written.0 is not :accepted and example.without_semicolon() is some(shorter) {
+    return check_as_written(diagrams, railway, shorter, has_color)
+  }
+
+  as_written
+}
+
+fn check_as_written(
+  diagrams: Map<Text, Diagram>,
+  railway: Railway,
+  example: Example,
+  has_color: Bool,
+) -> (Verdict, Text) {
+  proved require identical(railway.diagrams, diagrams)
+  claim is_verdict_on(result.0, diagrams, example)
 
   if not example.is_finished() { return unchecked(example, "it's never finished") }
   name = example.diagram else return unchecked(example, "it has no diagram")

@@ -32,13 +32,42 @@ pub fn Command.row_of(self, char_index: Int) -> Int? {
 // What marks off the commands of a block.
 type Layout = prompts | semicolons | lines
 
+// How many times the commands use a row.
+spec fn uses_of(row: Int, found: [Command]) -> Int {
+  found.sum(command => command.parts.count(part => part.row == row))
+}
+
+// Any line but a blank one is in a command if a backslash in a command carries on to it. Otherwise
+// it is unless it's a table's, a comment or output.
+spec fn is_in_command(lines: [Line], index: Int) -> Bool {
+  line = lines.get(index) else return false
+  if line.text.is_empty() { return false }
+  if index > 0 and lines[index - 1].carries_on() and is_in_command(lines, index - 1) { return true }
+
+  has_output = any other in lines { not other.is_skipped() and other.has_prompt() }
+  not line.is_in_table and not is_comment(line.text) and (line.has_prompt() or not has_output)
+}
+
 // The block's first line is row `top` of the manual.
 pub fn split(top: Int, lines: [Line]) -> List<Command> {
+  // No line of a command is lost or used twice, and no other line is used.
+  claim every row: Int {
+    uses_of(row, result) == if is_in_command(lines, row - top) { 1 } else { 0 }
+  }
+
   layout = layout_of(lines)
   var found = List<Command>()
   var is_open = false        // whether the last command may have more lines
   var is_carried_on = false  // whether it takes the next line, even if that's a comment or output
   for index, line in lines {
+    invariant every row: Int {
+      uses_of(row, found)
+        == if row < top + index and is_in_command(lines, row - top) { 1 } else { 0 }
+    }
+
+    invariant is_carried_on
+      == (index > 0 and lines[index - 1].carries_on() and is_in_command(lines, index - 1))
+
     if line.text.is_empty() {
       is_open = false
       is_carried_on = false

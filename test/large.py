@@ -6,7 +6,7 @@ import subprocess
 import time
 
 
-def check(name, lines, example, verdict="accepted"):
+def check(name, lines, example, verdict="accepted", commands=0):
     manual = "\n".join(["x:", *lines, "example of x: " + example])
     began = time.monotonic()
     run = subprocess.run(
@@ -14,7 +14,8 @@ def check(name, lines, example, verdict="accepted"):
     )
     exit_code = 0 if verdict == "accepted" else 1
     assert run.returncode == exit_code, (name, run.returncode, run.stderr[:500])
-    assert run.stdout.endswith(f"1 example: 1 {verdict}\n".encode()), name
+    summary = f"{commands + 1:,} example{'s' if commands else ''}: {commands + 1} {verdict}\n"
+    assert run.stdout.endswith(summary.encode()), name
     print(f"{name}: {time.monotonic() - began:.1f} s, {len(run.stdout):,} bytes")
 
 
@@ -70,3 +71,18 @@ chain = [f">>-[d{n}]-><\nd{n}:" for n in range(20_000)]
 check("a stop inside many boxes", [*chain, ">>-a--b-><"], "a c", "rejected")
 check("a stop after many boxes", [*chain, ">>-a-><"], "a c", "rejected")
 check("a stop in long quoted text", ['>>-"' + "a," * 50_000 + '"-><'], "a," * 49_999, "rejected")
+
+any_words = [*nested_loops(1, "─"), ""]
+for name, block, commands in [
+    ("a long block", ["Examples:", *["  a;"] * 100_000], 100_000),
+    ("many indented blocks", ["Example:\n  a"] * 50_000, 50_000),
+    ("many fenced blocks", ["## Examples", *["```\na\n```"] * 50_000], 50_000),
+    ("a long statement", ["Examples:", *["  a", "  -- b"] * 200_000, "  ;"], 1),
+    ("many backslashes", ["Examples:", *["  a \\"] * 200_000, "  a"], 1),
+    ("much output", ["Examples:", "````", *["```"] * 200_000, "$ a", "````"], 1),
+    ("nested headings", [*[" " * n + "Examples:" for n in range(2000)], *[""] * 500_000], 0),
+]:
+    check(name, [*any_words, *block], "a", commands=commands)
+
+long_command = ["Examples:", *["  a"] * 200_000, "  b;"]
+check("a stop in a long command", [*any_words, *long_command], "b", "rejected", commands=1)

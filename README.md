@@ -25,10 +25,11 @@ rejected: BACKUP a, b TO CLOUD
 ```
 
 In ASCII the path is `#` and the stop is `X`. A terminal gets color too (`--color on|off|auto`).
-Broken drawings and missing diagrams go to standard error, as `FILE:LINE:COLUMN: message`. The exit
-code is 0 if all is well, 1 for such a problem or an example that isn't accepted, 2 for a wrong
-command line or an unreadable file, 3 if output was lost, and 141 if its pipe was closed. An example
-that begins with a hyphen has to be joined to its option, as in `--example=--all`.
+Broken drawings, missing diagrams and unclosed fences go to standard error, as
+`FILE:LINE:COLUMN: message`. The exit code is 0 if all is well, 1 for such a problem or an example
+that isn't accepted, 2 for a wrong command line or an unreadable file, 3 if output was lost, and 141
+if its pipe was closed. An example that begins with a hyphen has to be joined to its option, as in
+`--example=--all`.
 
 Every box that names a missing diagram is reported, unless its own diagram is broken, nameless or a
 duplicate. That fault is reported first, and the boxes are checked once it's mended.
@@ -37,7 +38,8 @@ duplicate. That fault is reported first, and the boxes are checked once it's men
 
 A diagram is a line such as `list:` and then a drawing, with a blank line before any more prose. A
 line `example: WORDS` is checked against the diagram above it, and `example of NAME: WORDS` against
-any other. The rest of the manual is ignored.
+any other. Examples may also be [set out in blocks](#examples-in-blocks). The rest of the manual is
+ignored.
 
 ```text
 list:
@@ -100,6 +102,55 @@ a placeholder of half a box, as in `<= max] >=`.
 more is a table if every line begins with `|` in the same column, and its second line has only `|`,
 `-`, `:` and spaces. Like any prose, it breaks a long diagram if it stands between two drawings.
 
+## Examples in blocks
+
+```text
+Examples of list:
+
+    # Two files
+    $ LIST -l a.txt, \
+           b.txt
+    2 files
+```
+
+**A heading** is an example line with nothing after its colon, or its plural, such as `Example 2:`
+or `Examples of copy:`. Its block begins on the next line that isn't blank. That's either a fenced
+block, or the run of lines that are blank or indented further than the heading, up to any fence.
+
+**A Markdown heading** is `#`s and a space, unindented and outside fences. One with those same
+words, colon or not, such as `## Examples`, has every fenced block up to the next Markdown heading.
+A block is read once, for its nearest heading.
+
+**Fences** are three or more backticks or tildes, and pair up from the top of the manual. Each is
+closed by a line of only its own character, at least as many. One that's never closed runs to the
+end of the manual. If it would open a block, it's reported as a problem, and gives no commands.
+
+Text that holds a drawing, a drawing's name, an example line or a heading is no block. If a heading
+gets no command, `Example:` is the empty example, and `Examples:` is like any line that ends in a
+colon. A block between two drawings breaks their diagram.
+
+A block's lines are trimmed. Blank lines, tables and comments are skipped. A comment begins with
+`#`, or with `--` standing alone. For the rest of the block, the first of these that applies decides:
+
+1. If any line begins with a prompt, each such line is a command, less its prompt. The others are
+   output, and are skipped. A prompt is `$`, or ASCII letters and then `>`, followed by a space.
+2. If any line ends in `;`, a command runs through the next such line, or up to a blank line or the
+   block's end.
+3. Each line is a command.
+
+In all three, a command's line that ends in a backslash loses it, and carries on with the next line,
+whatever that begins with. If that's blank or outside the block, the command is "not checked", as
+`it's never finished`. A command's lines are joined by one space. A final `;` is left off, unless
+the diagram accepts the command with it.
+
+Each command is an example of the diagram that its heading names, or else of the one above it. It's
+printed as joined, with the number of its first line, in the manual's order, and counts in the
+summary and the exit code. If it has several lines, a stop at a word gives the line where that word
+begins, as in `stopped at word 3, "b" (line 9): expected "TO"`.
+
+**Prose or output in a block with no prompt is taken for commands.** Give the commands prompts, make
+the other lines comments, or move them out of the block.
+
 ## Damaged drawings
 
 Damaged track can look like prose, so **only blank lines, code fences and example lines may stand
@@ -152,8 +203,8 @@ checked against the diagram before it.
 
 ## What's proved, and what's tested
 
-The proofs begin once a drawing's characters have been read as pieces of track and labels, and they
-end at an example's verdict. Proved for every input:
+The proofs begin once a drawing's characters have been read as pieces of track and labels, or a
+block has been found, and they end at an example's verdict. Proved for every input:
 - A drawing that isn't refused gets a route with every path over its pieces from the start to the
   end, and no other. No path turns straight back, skips a cell, or turns on a crossing. Before the
   last cell, the route has a word, placeholder or box just where a path comes onto one
@@ -162,8 +213,14 @@ end at an example's verdict. Proved for every input:
   order (src/manual.stet).
 - An example is accepted if a complete path through those routes, and through the diagrams in their
   boxes, consumes all its words. If there's no such path it's rejected. It's "not checked" just if
-  its diagram is missing or broken, or it can't be split into words (src/report.stet,
-  src/journey.stet, src/paths.stet).
+  its diagram is missing or broken, it can't be split into words, or it was found to be unfinished
+  (src/report.stet, src/journey.stet, src/paths.stet).
+- A block's command that ends in `;` is accepted if its diagram accepts it with the `;`. Otherwise
+  it gets the verdict of what's left without it (src/report.stet). Taking the `;` off is only tested.
+- Each line of a block is in exactly one command, unless it's blank, a table's, a comment or output.
+  Those are in none, except that a command's backslash takes in the next line if it isn't blank
+  (src/commands.stet). It's only tested which lines are of those kinds, which command a line goes
+  to, and what text it adds.
 - On that path, a word takes just its own text, quoted text takes its words in order, and a
   placeholder takes any one word but bare punctuation (src/words.stet).
 - The search for that path always ends, whatever empty loops or recursion there are, after a number
@@ -179,9 +236,10 @@ Checked on every run: that a drawing has no loose end, no track that's off every
 track that can be taken in both directions.
 
 The rest is only tested: which paragraphs are drawings, which characters are track and which cells
-are crossings, which way a track runs, splitting examples and quoted text into words, the rules, the
-highlighting, the furthest point, the printing and the exit code, and that all the steps but the
-search end.
+are crossings, which way a track runs, finding blocks, that they change no diagram, that a command
+gets the verdict and track of its printed text, splitting examples and quoted text into words, the
+rules, the highlighting, the furthest point, the printing and the exit code, and that all the steps
+but the search end.
 
 | Test | Its input | What it expects |
 |-|-|-|
@@ -194,5 +252,6 @@ search end.
 | src/half_boxes.tests | boxes that have lost a bracket, and short words with brackets | a report for half a box, and none for a sound word |
 | src/ladder.tests | random tangles with crossings | a model's verdicts and rules, and no crash when they're smudged |
 | src/damage.tests | a slip at either end of a drawing, or stray lines between two | a report |
-| src/tables.tests | random tables, added to a manual | no change |
+| src/tables.tests | random tables, added to a manual with no headings of examples | no change |
+| src/random_blocks.tests | random manuals with headings, fences, prompts and drawings | a model's commands, each reported as on an example line, and the same diagrams as with no headings |
 | test/large.py | very large manuals | the right verdict, in good time |

@@ -60,6 +60,7 @@ pub fn split(top: Int, lines: [Line]) -> List<Command> {
   var is_open = false        // whether the last command may have more lines
   var is_carried_on = false  // whether it takes the next line, even if that's a comment or output
   for index, line in lines {
+    // The claim holds of the lines so far, and no later one is used yet.
     invariant every row: Int {
       uses_of(row, found)
         == if row < top + index and is_in_command(lines, row - top) { 1 } else { 0 }

@@ -30,6 +30,8 @@ pub fn Railway.new(diagrams: Map<Text, Diagram>) -> Railway {
   nodes =
     places.map(place => node_for(place.stretch, starts[diagrams.key_at(place.diagram)], starts))
   network = Network { nodes }
+
+  // From a diagram's start on, each node stands for the stretch with the same place in its route.
   prove every name: Text {
     if starts.has(name) {
       diagrams.has(name) and is_laid(network, starts, diagrams[name].route, starts[name])

@@ -1,12 +1,12 @@
 # Notes
 
 ## Open questions
-- A fence that's never closed runs to the end of the manual, as in Markdown, so no later fenced
-  block is read. If it's under no heading of examples, as a line of `~~~~` under a title may be,
-  nothing says so. Should it be reported too, if such a heading follows it?
-- Would an unclosed fence "open a block" if the rest of the manual holds a drawing, a drawing's name,
-  an example line or a heading? It's reported unless one of those is the first thing in it, since
-  otherwise its commands would be skipped in silence.
+- Strings clash with rule 11 where a track has quoted text such as `"'"` or `"'tis"`, which opens a
+  string when it's written bare. The rule is kept. An example is read for strings first. If that
+  isn't accepted, it's read again with all such text that stands between spaces taken as on its
+  track, and is accepted if that reading is. So `>>-SAY--"'"-><` still accepts `SAY '`. Should rule
+  11 give way, so that the example has to be `SAY "'"`? That would also settle an example that needs
+  both readings at once, as `' ' a'` does for `"'" <x>`. It isn't accepted without double quotes.
 
 ## Rules that must always hold
 1. A path never reverses at a junction.
@@ -37,6 +37,8 @@
 14. Every line of a block belongs to exactly one command, unless it's blank, a table's, a comment or
     output.
 15. Reading blocks never changes a printed rule, and never hides or adds a report on a diagram.
+16. A placeholder takes a whole string, whatever spaces and punctuation it holds.
+17. An example with no single quote in it gets the verdict that it would if there were no strings.
 
 ## Other rules
 - The notation is the style of IBM's manuals, in ASCII or in box-drawing characters, and curves that
@@ -77,14 +79,21 @@
 - In ASCII, one hyphen between letters or digits is part of a word. Two words need `--` or a space.
 - Words and names are case-sensitive. A space in a name is the same as a hyphen. Of two diagrams
   with one name, the second is reported, once, and not used.
-- `,` `;` `(` `)` and `=` are words of their own, except in double quotes or in a comparison such as
-  `<=`. A placeholder matches one whole word, even a keyword, but not such bare punctuation.
+- `,` `;` `(` `)` and `=` are words of their own, except in double quotes, in a string or in a
+  comparison such as `<=`. A placeholder matches one whole word, even a keyword, but not such bare
+  punctuation.
+- A single quote that touches a comparison or a closing double quote is later in a word, so
+  `a<='b c'` and `""'b c'` hold no string. So is one in the text after a string, as in `'a'b'c`.
+- The second reading for rule 11 knows the quoted text of every diagram that isn't broken. No
+  placeholder takes a word of such text, and the reading is only shown if it's accepted.
 - `a][b` and `]a[` are words, and a lone bracket beside a box needs no quotes.
 - An example line or a heading may be numbered, as in `Example 2:`. `example` and `of` may be in any
   case. `Example:` is the empty example if it gets no command, even above a table.
 - A fence is any line that begins with three backticks or tildes, however it's indented. Inside a
   fenced block, one that doesn't close it is a line like any other, but it ends an indented block.
 - An unclosed fence is reported in column 1, even with `--example` or in a manual with no diagram.
+  Under a heading of examples it's reported whatever comes later, unless the first thing in it is a
+  drawing, a drawing's name, an example line or a heading. Under no such heading, it isn't.
 - A line that ends in a colon is a drawing's name if only blank lines and fences part it from a
   drawing. Any other may be a command.
 - A command whose heading names no diagram belongs to the diagram above the command, even if that's

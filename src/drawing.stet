@@ -7,7 +7,13 @@ import ./problem { Problem }
 import ./words { Symbol }
 
 // A symbol as it's drawn, from its leftmost cell. A phrase has the first cell of each word too.
-pub data Label { symbol: Symbol, at: Position, width: Int, word_starts: List<Position> = [] }
+pub data Label {
+  symbol: Symbol,
+  at: Position,
+  width: Int,
+  is_quoted: Bool = false,
+  word_starts: List<Position> = [],
+}
 
 // Track runs through the labels and the markers, so their cells have glyphs too.
 pub data Drawing { glyphs: Map<Position, Glyph>, labels: List<Label>, start: Marker, end: Marker }
@@ -209,7 +215,7 @@ fn quoted_label(grid: Grid, at: Position, width: Int) -> Label {
     }
   }
 
-  Label { symbol, at, width, word_starts }
+  Label { symbol, at, width, is_quoted: true, word_starts }
 }
 
 table closer_of(opener: Char) -> Char? {

@@ -18,8 +18,10 @@ pub type Railway {
   places: List<Place>,
   starts: Map<Text, Size>,
   pub readonly diagrams: ProofOnly<Map<Text, Diagram>>,
+  pub readonly unclosed_texts: Set<Text>,
 }
   claim mirrors(@network, @starts, @diagrams)
+  claim identical(@unclosed_texts, manual.unclosed_texts(@diagrams))
 
 data Place { diagram: Size, stretch: Stretch }
 
@@ -47,7 +49,8 @@ pub fn Railway.new(diagrams: Map<Text, Diagram>) -> Railway {
     }
   }
 
-  Railway { network, places, starts, diagrams: proof_only(diagrams) }
+  unclosed_texts = manual.unclosed_texts(diagrams)
+  Railway { network, places, starts, diagrams: proof_only(diagrams), unclosed_texts }
 }
 
 // Every diagram's stretches in one list, and where each usable diagram starts in it.

@@ -817,3 +817,255 @@ test "an example line and --example keep their semicolons, and --example replace
     expect stdout.contains("\nrejected: A;\n") and stdout.ends_with("\n1 example: 1 rejected\n")
   })
 }
+
+test "a placeholder takes a string, whatever it holds" with scenarios {
+  text = """
+    insert:
+               .-,-------.
+               V         |
+    >>-INSERT----<value>-+--INTO--<table>-><
+
+    example: INSERT 'John Smith' INTO people
+    example: INSERT 'a,b' INTO people
+    example: INSERT '(x); y = z',',' INTO people
+    """
+  stdout = """
+    insert ::= "INSERT" <value> ("," <value>)* "INTO" <table>
+
+    accepted (line 6): INSERT 'John Smith' INTO people
+      insert:
+                   .-,-------.
+                   V         |
+        >>#INSERT####<value>#+##INTO##<table>#><
+
+    accepted (line 7): INSERT 'a,b' INTO people
+      insert:
+                   .-,-------.
+                   V         |
+        >>#INSERT####<value>#+##INTO##<table>#><
+
+    accepted (line 8): INSERT '(x); y = z',',' INTO people
+      insert:
+                   .#,#######.
+                   V         #
+        >>#INSERT####<value>#+##INTO##<table>#><
+
+    3 examples: 3 accepted
+
+    """
+  expect_result(text, CommandResult { stdout })
+}
+
+test "a keyword doesn't take a string, and a stop shows it whole" with scenarios {
+  text = """
+    copy:
+    >>-COPY--<file>--TO--<place>-><
+
+    example: COPY 'TO' TO b
+    example: COPY a 'TO' b
+    example: COPY 'a b' 'c, d'
+    example: COPY 'a TO b'
+    """
+  stdout = """
+    copy ::= "COPY" <file> "TO" <place>
+
+    accepted (line 4): COPY 'TO' TO b
+      copy:
+        >>#COPY##<file>##TO##<place>#><
+
+    rejected (line 5): COPY a 'TO' b
+      stopped at word 3, "'TO'": expected "TO"
+      copy:
+        >>#COPY##<file>#XTO--<place>-><
+
+    rejected (line 6): COPY 'a b' 'c, d'
+      stopped at word 3, "'c, d'": expected "TO"
+      copy:
+        >>#COPY##<file>#XTO--<place>-><
+
+    rejected (line 7): COPY 'a TO b'
+      ran out of words: expected "TO"
+      copy:
+        >>#COPY##<file>#XTO--<place>-><
+
+    4 examples: 1 accepted, 3 rejected
+
+    """
+  expect_result(text, CommandResult { exit_code: 1, stdout })
+}
+
+test "a string may be empty, or hold a doubled quote or a backslash" with scenarios {
+  text = """
+    set:
+    >>-SET--<name>--=--<value>-><
+
+    example: SET name='O''Brien, Pat'
+    example: SET name=''
+    example: SET 'my dir'='C:\\'
+    example: SET o'clock = five's
+    """
+  stdout = """
+    set ::= "SET" <name> "=" <value>
+
+    accepted (line 4): SET name='O''Brien, Pat'
+      set:
+        >>#SET##<name>##=##<value>#><
+
+    accepted (line 5): SET name=''
+      set:
+        >>#SET##<name>##=##<value>#><
+
+    accepted (line 6): SET 'my dir'='C:\\'
+      set:
+        >>#SET##<name>##=##<value>#><
+
+    accepted (line 7): SET o'clock = five's
+      set:
+        >>#SET##<name>##=##<value>#><
+
+    4 examples: 4 accepted
+
+    """
+  expect_result(text, CommandResult { stdout })
+}
+
+test "a string may hold a double quote, and have text after it" with scenarios {
+  text = """
+    copy:
+    >>-COPY--<file>--TO--<place>-><
+
+    example: COPY '5" disk' TO "the '90s"
+    example: COPY 'my notes'.txt TO b
+    example: COPY a 'it''s b'.txt
+    """
+  stdout = """
+    copy ::= "COPY" <file> "TO" <place>
+
+    accepted (line 4): COPY '5" disk' TO "the '90s"
+      copy:
+        >>#COPY##<file>##TO##<place>#><
+
+    accepted (line 5): COPY 'my notes'.txt TO b
+      copy:
+        >>#COPY##<file>##TO##<place>#><
+
+    rejected (line 6): COPY a 'it''s b'.txt
+      stopped at word 3, "'it''s b'.txt": expected "TO"
+      copy:
+        >>#COPY##<file>#XTO--<place>-><
+
+    3 examples: 2 accepted, 1 rejected
+
+    """
+  expect_result(text, CommandResult { exit_code: 1, stdout })
+}
+
+test "an example whose string is never closed isn't checked" with scenarios {
+  text = """
+    copy:
+    >>-COPY--<file>--TO--<place>-><
+
+    example: COPY 'a TO b
+    example: COPY a TO 'b''
+    example: COPY a TO b'
+    """
+  stdout = """
+    copy ::= "COPY" <file> "TO" <place>
+
+    not checked (line 4): COPY 'a TO b
+      a quote is never closed
+
+    not checked (line 5): COPY a TO 'b''
+      a quote is never closed
+
+    accepted (line 6): COPY a TO b'
+      copy:
+        >>#COPY##<file>##TO##<place>#><
+
+    3 examples: 1 accepted, 2 not checked
+
+    """
+  expect_result(text, CommandResult { exit_code: 1, stdout })
+}
+
+test "a string may run over the lines of a command" with scenarios {
+  text = """
+    insert:
+               .-,-------.
+               V         |
+    >>-INSERT----<value>-+--INTO--<table>-><
+
+    Examples:
+      INSERT 'one; two
+        three' INTO notes;
+      INSERT 'a, b'
+        'c
+        d' INTO notes;
+    """
+  stdout = """
+    insert ::= "INSERT" <value> ("," <value>)* "INTO" <table>
+
+    accepted (line 7): INSERT 'one; two three' INTO notes
+      insert:
+                   .-,-------.
+                   V         |
+        >>#INSERT####<value>#+##INTO##<table>#><
+
+    rejected (line 9): INSERT 'a, b' 'c d' INTO notes
+      stopped at word 3, "'c d'" (line 10): expected one of ",", "INTO"
+      insert:
+                   .-,-------.
+                   V         |
+        >>#INSERT####<value>#X--INTO--<table>-><
+
+    2 examples: 1 accepted, 1 rejected
+
+    """
+  expect_result(text, CommandResult { exit_code: 1, stdout })
+}
+
+test "--example may have strings" with scenarios {
+  text = """
+    copy:
+    >>-COPY--<file>--TO--<place>-><
+    """
+  stdout = """
+    copy ::= "COPY" <file> "TO" <place>
+
+    accepted: COPY 'a  b' TO '(c)'
+      copy:
+        >>#COPY##<file>##TO##<place>#><
+
+    1 example: 1 accepted
+
+    """
+  with_tool(() => {
+    expect run_command(`- -e "COPY 'a  b' TO '(c)'"`, input: text) == CommandResult { stdout }
+  })
+}
+
+test "quoted text that would open a string is still accepted bare" with scenarios {
+  (track, example) = each(
+    (`A--"'"`, "A '"),
+    (`"'"--<a>--"'"`, "' a '"),
+    (`"'tis"--<a>`, "'tis 'a, b'"),
+    (`"a='"--<a>`, "a=' b"),
+    (`"'"--<a>--<b>`, `"'" ' a' b`),
+    (`"'"--<a>`, "' 'a b'"),
+  )
+  with_tool(() => {
+    expect report_on(track, example)[0] == "accepted (line 5): {example}"
+  })
+}
+
+test "a track's quoted text changes nothing for an example that it doesn't accept" with scenarios {
+  (track, example, reason) = each(
+    (`<a>--"'"`, "' '", `ran out of words: expected "'"`),
+    (`<a>--<b>--"'"`, "' a '", "ran out of words: expected <b>"),
+    (`A--"'"`, "B '", "a quote is never closed"),
+    (`"'"--<a>`, "'a", "a quote is never closed"),
+    (`<a>--=--"'"`, "a='", "a quote is never closed"),
+    (`'tis`, "'tis", "a quote is never closed"),
+  )
+  with_tool(() => { expect report_on(track, example)[1] == "  {reason}" })
+}

@@ -21,6 +21,20 @@ pub type Diagram {
 
 pub fn Diagram.is_broken(self) -> Bool { @route.is_empty() }
 
+// The quoted text on the diagrams' tracks, such as "'", that would leave a string open in an
+// example.
+pub fn unclosed_texts(diagrams: Map<Text, Diagram>) -> Set<Text> {
+  var found = Set<Text>()
+  for _, diagram in diagrams {
+    for stretch in diagram.route {
+      label = stretch.label else continue
+      if label.is_quoted and label.symbol.unclosed_text() is some(text) { found.add(text) }
+    }
+  }
+
+  found
+}
+
 // One that's given on the command line has no row. One from a block has a `command`.
 pub data Example { row: Int?, diagram: Text?, text: Text, command: Command? = none }
 

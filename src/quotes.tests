@@ -42,8 +42,15 @@ fn paragraph(picture: Str, example: Str) -> Text {
   report.check(parsed.diagrams, Railway(parsed.diagrams), given, has_color: false).1
 }
 
+// If a string in the text is never closed, its single quotes are like any other character.
+fn words_of(text: Str) -> List<Text> {
+  (words.split(text).map(word => word.text)) catch _ {
+    words.split(text.replace("'", "q")).map(word => word.text.replace("q", "'"))
+  }
+}
+
 fn expect_accepted(text: Str, is_ascii: Bool) {
-  spelled = words.split(text).map(word => "\"{word.text}\"").join(" ")
+  spelled = words_of(text).map(word => "\"{word}\"").join(" ")
   for track in Track.all {
     picture = track.picture(text, is_ascii)
     shown = paragraph(picture, "{track.around} {text} {track.around}")
@@ -67,9 +74,10 @@ test "an example that leaves quoted text is stopped at the word that it lacks" (
   runs_out: Bool,
 ) {
   text = random_text(seed)
-  texts = words.split(text).map(word => word.text)
+  texts = words_of(text)
+  written = texts.map(word => if word.starts_with("'") { "\"{word}\"" } else { word })
   for index, lacking in texts {
-    example = "{track.around} {texts[..index].join(" ")} {if runs_out { "" } else { "other" }}"
+    example = "{track.around} {written[..index].join(" ")} {if runs_out { "" } else { "other" }}"
     shown = paragraph(track.picture(text, is_ascii), example)
     lines = shown.lines()
 
@@ -91,13 +99,27 @@ test "an example that leaves quoted text is stopped at the word that it lacks" (
   }
 }
 
+// The verdict on text with a space in it, where a track needs it as one word.
+fn verdict_if_bare(text: Str) -> Str {
+  if not text.has('\'') { return "rejected" }
+
+  found = words.split(text) catch _ { return "not checked" }
+  if found is [only] and only.text == text { "accepted" } else { "rejected" }
+}
+
 test "quoted text with a space in it is one word" (seed: u32, track: Track, is_ascii: Bool) {
   scrap = random_text(seed)
   for text in ["{scrap} {scrap}", " {scrap}", "{scrap} ", "{scrap}\u{a0}{scrap}"] {
     picture = track.picture(text, is_ascii)
     expect paragraph(picture, "{track.around} \"{text}\" {track.around}").starts_with("\naccepted")
-    expect paragraph(picture, "{track.around} {text} {track.around}").starts_with("\nrejected")
+    expect paragraph(picture, "{track.around} {text} {track.around}")
+      .starts_with("\n{verdict_if_bare(text)}")
   }
+}
+
+test "quoted text accepts the same text, whether or not it closes its strings" {
+  text = each("'", "''", "'''", "'a", "'a,b", "'a,b'", "a='", "('a','b)", "'a'b'", "'a''")
+  expect_accepted(text, each(true, false))
 }
 
 test "a zero-width space after the opening quote is part of the text" {

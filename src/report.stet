@@ -23,14 +23,30 @@ pub fn rules(diagrams: Map<Text, Diagram>) -> Text {
   text
 }
 
+// An example is read for its strings, unless it's accepted when the tracks' unclosed texts open
+// none.
+spec fn is_verdict_on(verdict: Verdict, diagrams: Map<Text, Diagram>, example: Example) -> Bool {
+  if example.text.has('\'')
+      and is_verdict_on_reading(:accepted, diagrams, example, manual.unclosed_texts(diagrams)) {
+    verdict == :accepted
+  } else {
+    is_verdict_on_reading(verdict, diagrams, example, Set())
+  }
+}
+
 // An example that can be checked is accepted if a complete path consumes all its words, and is
 // rejected if none does.
-spec fn is_verdict_on(verdict: Verdict, diagrams: Map<Text, Diagram>, example: Example) -> Bool {
+spec fn is_verdict_on_reading(
+  verdict: Verdict,
+  diagrams: Map<Text, Diagram>,
+  example: Example,
+  track_texts: Set<Text>,
+) -> Bool {
   if example.is_finished()
       and example.diagram is some(name)
       and diagrams.get(name) is some(diagram)
       and not diagram.is_broken()
-      and words.split(example.text) returns given {
+      and words.split(example.text, track_texts) returns given {
     verdict == if allows(diagrams, diagram.route, given) { :accepted } else { :rejected }
   } else {
     verdict == :unchecked
@@ -74,9 +90,31 @@ fn check_as_written(
   proved require identical(railway.diagrams, diagrams)
   claim is_verdict_on(result.0, diagrams, example)
 
+  with_strings = check_reading(diagrams, railway, example, Set(), has_color)
+  may_differ = example.text.has('\'') and not railway.unclosed_texts.is_empty()
+  if with_strings.0 is :accepted or not may_differ { return with_strings }
+
+  // Quoted text on a track accepts the same text written bare, even if that would open a string.
+  as_on_track = check_reading(diagrams, railway, example, railway.unclosed_texts, has_color)
+  if as_on_track.0 is :accepted { as_on_track } else { with_strings }
+}
+
+fn check_reading(
+  diagrams: Map<Text, Diagram>,
+  railway: Railway,
+  example: Example,
+  track_texts: Set<Text>,
+  has_color: Bool,
+) -> (Verdict, Text) {
+  proved require identical(railway.diagrams, diagrams)
+  claim is_verdict_on_reading(result.0, diagrams, example, track_texts)
+
   if not example.is_finished() { return unchecked(example, "it's never finished") }
   name = example.diagram else return unchecked(example, "it has no diagram")
-  given = words.split(example.text) catch _ { return unchecked(example, "a quote is never closed") }
+  given = words.split(example.text, track_texts) catch _ {
+    return unchecked(example, "a quote is never closed")
+  }
+
   if not diagrams.has(name) { return unchecked(example, "there's no diagram named {name}") }
   journey =
     railway.travel(name, given) else return unchecked(example, "the diagram {name} is broken")

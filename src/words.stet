@@ -8,8 +8,9 @@ pub fn is_punctuation(before: Char, char: Char, after: Char) -> Bool {
   char is ',' | ';' | '(' | ')' or (char == '=' and not is_comparison)
 }
 
-// `start` is how many characters of the example come before the word.
-pub data Word { text: Text, is_punctuation: Bool = false, start: Int = 0 }
+// No placeholder takes a word that `needs_literal`, as bare punctuation does. `start` is how many
+// characters of the example come before the word.
+pub data Word { text: Text, needs_literal: Bool = false, start: Int = 0 }
 
 // The words of some quoted text. They're read from the left, whichever way its track runs.
 pub type Phrase = List<Text> where it.size > 1
@@ -24,8 +25,25 @@ pub type Symbol =
 pub fn in_quotes(text: Str) -> Symbol {
   if text.chars.any(char => char.is_space()) { return :literal(text) }
 
-  found = split(text) catch _ { panic("a quote would have ended the text") }
+  track_texts = if is_unclosed(text) { Set.of([Text(text)]) } else { Set<Text>() }
+  found = split(text, track_texts) catch _ { panic("a double quote would have ended the text") }
   if found.size > 1 { :phrase(found.map(word => word.text)) } else { :literal(text) }
+}
+
+fn is_unclosed(text: Str) -> Bool {
+  _ = split(text) catch _ { return true }
+  false
+}
+
+// The symbol's text, if it would open a string in an example and never close it.
+pub fn Symbol.unclosed_text(self) -> Text? {
+  text = match self {
+    :literal(word) => word
+    :phrase(texts) => texts.join("")
+    :placeholder(_) | :reference(_) => return none
+  }
+
+  if is_unclosed(text) { text } else { none }
 }
 
 pub fn Symbol.word_count(self) -> Size {
@@ -57,7 +75,7 @@ pub fn Symbol.matched_count(self, rest: [Word]) -> Size {
 
       texts.size
     }
-    :placeholder(_) => if first.is_punctuation { 0 } else { 1 }
+    :placeholder(_) => if first.needs_literal { 0 } else { 1 }
     :reference(_) => 0
   }
 }
@@ -70,7 +88,7 @@ pub spec fn Symbol.consumes(self, example: [Word], from: Int, to: Int) -> Bool {
     :literal(text) => to == from + 1 and example[from].text == text
     :phrase(texts) => to == from + texts.size
       and every index, text in texts { example[from + index].text == text }
-    :placeholder(_) => to == from + 1 and not example[from].is_punctuation
+    :placeholder(_) => to == from + 1 and not example[from].needs_literal
     :reference(_) => false
   }
 }
@@ -92,26 +110,68 @@ pub fn diagram_name(text: Str) -> Text { unicode.words(text).join("-") }
 
 pub data OpenQuote {}
 
-// Splits an example at spaces and punctuation, except between double quotes.
-pub fn split(example: Str) -> List<Word> {
-  var found = List<Word>(), current: Word? = none, is_quoted = false
+// Splits an example at spaces and punctuation, except between double quotes or in a string. Any of
+// the `track_texts` that stands between spaces holds no string, and only a track's own words take
+// it.
+pub fn split(example: Str, track_texts: Set<Text> = Set()) -> List<Word> {
+  var found = List<Word>(), current: Word? = none, quoting = Quoting.bare
+  var track_text_end = 0
   chars = example.char_list()
   for at, char in chars {
-    stands_alone = is_punctuation(chars.get(at - 1) else ' ', char, chars.get(at + 1) else ' ')
-    if not is_quoted and (char.is_space() or stands_alone) {
+    before = chars.get(at - 1) else ' '
+    if not track_texts.is_empty() and not quoting.is_open and before.is_space() {
+      text = up_to_space(chars[at..])
+      if track_texts.has(text) { track_text_end = at + text.char_count() }
+    }
+
+    is_track_text = at < track_text_end
+    stands_alone = is_punctuation(before, char, chars.get(at + 1) else ' ')
+    if not quoting.is_open and (char.is_space() or stands_alone) {
       if current.take() is some(word) { found.push(word) }
       if stands_alone {
-        found.push(Word { text: "{char}", is_punctuation: true, start: at })
+        found.push(Word { text: "{char}", needs_literal: true, start: at })
       }
+
+      quoting = :bare
     } else {
-      var word = current.take() else Word { text: "", start: at }
-      if char == '"' { is_quoted = not is_quoted } else { word.text.push_char(char) }
+      quoting = after(quoting, char, may_open_string: current is none and not is_track_text)
+      var word = current.take() else Word { text: "", needs_literal: is_track_text, start: at }
+      if char != '"' or quoting is :in_string { word.text.push_char(char) }
       current = word
     }
   }
 
-  if is_quoted { fail OpenQuote {} }
+  if quoting.is_open { fail OpenQuote {} }
   if current is some(word) { found.push(word) }
 
   found
+}
+
+// A string has `just_closed` until the next character, since a second quote carries it on.
+table Quoting      | is_open: Bool {
+  bare             | false
+  in_double_quotes | true
+  in_string        | true
+  just_closed      | false
+}
+
+table after(quoting: Quoting, char: Char, may_open_string: Bool) -> Quoting {
+  :in_double_quotes | '"'  | _    => :bare
+  :in_double_quotes | _    | _    => :in_double_quotes
+  :in_string        | '\'' | _    => :just_closed
+  :in_string        | _    | _    => :in_string
+  :just_closed      | '\'' | _    => :in_string
+  :bare             | '\'' | true => :in_string
+  _                 | '"'  | _    => :in_double_quotes
+  _                 | _    | _    => :bare
+}
+
+fn up_to_space(chars: [Char]) -> Text {
+  var text = ""
+  for char in chars {
+    if char.is_space() { break }
+    text.push_char(char)
+  }
+
+  text
 }

@@ -12,6 +12,31 @@ test "quotes keep a word whole" {
   expect texts(`say "a`) fails OpenQuote {}
 }
 
+test "a string is one word, and keeps its quotes" {
+  string = each("'a, (b); c=d'", "'O''Brien, Pat'", "''", "''''", `'C:\'`, `'5" a'`, "' \t '")
+  expect texts("a {string} b") == ["a", string, "b"]
+  expect texts("f({string},a={string})") == ["f", "(", string, ",", "a", "=", string, ")"]
+}
+
+test "text that touches a closing quote is part of the same word" {
+  expect texts(`'a b'.txt 'a'"b c" 'a'b'c d'`) == ["'a b'.txt", "'a'b c", "'a'b'c", "d'"]
+}
+
+test "a single quote is ordinary later in a word, or between double quotes" {
+  expect texts(`o'clock "'a b" ""'a b' c<='d e'`) == ["o'clock", "'a b", "'a", "b'", "c<='d", "e'"]
+}
+
+test "a string has to be closed" {
+  expect texts(each("'", "a 'b", "a='b", "'a''", "'''", `'a\'' b`, `'a'"`)) fails OpenQuote {}
+}
+
+test "a track's text opens no string between spaces, and no placeholder takes it" {
+  found = split("'a,b 'c 'a,b d' ('a,b '", Set.of(["'a,b"]))
+  expect found.map(word => word.text) == ["'a", ",", "b", "'c 'a", ",", "b", "d'", "(", "'a,b '"]
+  expect found[..4].map(word => Symbol.placeholder("x").matches([word]))
+    == [false, false, false, true]
+}
+
 test "a word starts at its first character, even if that's a quote" {
   expect split(` é,"a b" ""`).map(word => word.start) == [1, 2, 3, 9]
 }

@@ -26,8 +26,10 @@ pub fn rules(diagrams: Map<Text, Diagram>) -> Text {
 // An example is read for its strings, unless it's accepted when the tracks' unclosed texts open
 // none.
 spec fn is_verdict_on(verdict: Verdict, diagrams: Map<Text, Diagram>, example: Example) -> Bool {
+  track_texts = manual.unclosed_texts(diagrams)
   if example.text.has('\'')
-      and is_verdict_on_reading(:accepted, diagrams, example, manual.unclosed_texts(diagrams)) {
+      and not track_texts.is_empty()
+      and is_verdict_on_reading(:accepted, diagrams, example, track_texts) {
     verdict == :accepted
   } else {
     is_verdict_on_reading(verdict, diagrams, example, Set())

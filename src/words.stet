@@ -110,14 +110,56 @@ pub fn diagram_name(text: Str) -> Text { unicode.words(text).join("-") }
 
 pub data OpenQuote {}
 
+// The character at `at` is part of a string that opens at `from`. Inside a string the quotes come
+// in pairs, so it's closed once there's an even number of them, unless another follows.
+spec fn is_in_string(chars: [Char], from: Int, at: Int) -> Bool {
+  if not 0 <= from <= at < chars.size { return false }
+  if at == from { return chars[at] == '\'' }
+
+  is_in_string(chars, from, at - 1) and (has_odd_quotes(chars[from..at]) or chars[at] == '\'')
+}
+
+spec fn has_odd_quotes(chars: [Char]) -> Bool { chars.count(char => char == '\'') % 2 == 1 }
+
+spec fn keeps_strings_whole(chars: [Char], found: [Word]) -> Bool {
+  (every word in found {
+    if chars.get(word.start) == '\'' { not word.needs_literal }
+  })
+    and every index in 1..found.size {
+      found[index - 1].start < found[index].start
+        and not is_in_string(chars, found[index - 1].start, found[index].start)
+    }
+}
+
 // Splits an example at spaces and punctuation, except between double quotes or in a string. Any of
 // the `track_texts` that stands between spaces holds no string, and only a track's own words take
 // it.
 pub fn split(example: Str, track_texts: Set<Text> = Set()) -> List<Word> {
+  // No word begins inside another's string, and a placeholder can take a word that has one.
+  claim if succeeds and track_texts.is_empty() { keeps_strings_whole(example.char_list(), result) }
+
   var found = List<Word>(), current: Word? = none, quoting = Quoting.bare
   var track_text_end = 0
   chars = example.char_list()
   for at, char in chars {
+    invariant if track_texts.is_empty() {
+      track_text_end == 0 and keeps_strings_whole(chars, found)
+    }
+
+    invariant if track_texts.is_empty() and found.last() is some(last) {
+      next = current?.start else at
+      last.start < next and not is_in_string(chars, last.start, next)
+    }
+
+    invariant if current is none { quoting is :bare }
+    invariant if track_texts.is_empty() and current is some(word) {
+      0 <= word.start < at
+        and not word.needs_literal
+        and if is_in_string(chars, word.start, at - 1) {
+          quoting == if has_odd_quotes(chars[word.start..at]) { :in_string } else { :just_closed }
+        }
+    }
+
     before = chars.get(at - 1) else ' '
     if not track_texts.is_empty() and not quoting.is_open and before.is_space() {
       text = up_to_space(chars[at..])

@@ -86,3 +86,14 @@ for name, block, commands in [
 
 long_command = ["Examples:", *["  a"] * 200_000, "  b;"]
 check("a stop in a long command", [*any_words, *long_command], "b", "rejected", commands=1)
+
+check("a long string", [">>-<a>-><"], "'" + "a, ''b " * 500_000 + "'")
+check("many strings", [">>─┬─<a>─┬─><", "   ╰──<──╯"], "'a, b' " * 200_000)
+check("a long unclosed string", [">>-<a>-><"], "'" + "a, " * 500_000, "not checked")
+
+# These are read twice, since a track's quoted text would open a string.
+check("many bare quotes", [">>─┬─\"'\"─┬─><", "   ╰──<──╯"], "' " * 200_000)
+check("long unclosed quoted text", [">>-\"'" + "a," * 50_000 + '"-><'], "'" + "a," * 50_000)
+many_texts = ["other:", ">>" + "".join(f"-\"'{n}\"" for n in range(20_000)) + "-><", ""]
+block = ["Examples of x:", *["  'b c'"] * 50_000]
+check("many unclosed texts", [*any_words, *many_texts, *block], "b", "rejected", commands=50_000)

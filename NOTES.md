@@ -28,7 +28,7 @@
     table may part a heading from its block, or end a block or a command, and the line before it
     may be a heading or a command.
 11. Text with no space in it that's quoted on a track accepts that same text, written without quotes
-    and between spaces, in an example.
+    and between spaces, in an example. The open question has the one exception.
 12. A box such as `[target]`, with a letter or digit just inside each bracket, is reported if it
     loses one of the two. The exception is where another `[` before it, or `]` after it, takes the
     lost one's place, with no track between.

@@ -1058,6 +1058,15 @@ test "quoted text that would open a string is still accepted bare" with scenario
   })
 }
 
+// This is the limit that README.md gives.
+test "an example can't have the same bare text both for a track and to open a string"
+    with scenarios {
+  (example, verdict) = each(("'a b' 'a", "not checked"), (`'a b' "'a"`, "accepted"))
+  with_tool(() => {
+    expect report_on(`<a>--"'a"`, example)[0] == "{verdict} (line 5): {example}"
+  })
+}
+
 test "a track's quoted text changes nothing for an example that it doesn't accept" with scenarios {
   (track, example, reason) = each(
     (`<a>--"'"`, "' '", `ran out of words: expected "'"`),

@@ -89,8 +89,8 @@ and `"2>"<file>` need their quotes too.
 **Quoted text is split into words** just as it would be without its quotes in an example, so
 `"--color=auto"` is `"--color" "=" "auto"`, and `"<="` is one word. Each is matched exactly, and is
 never a placeholder, a box or track. They're read from the left, even on a return loop. Quoted text
-that's empty or has a space in it, such as `"read only"`, is one word. In an example, quotes always
-keep a word whole, so `"+="` on a track matches `+=` there, and not `"+="`.
+that's empty or has a space in it, such as `"read only"`, is one word. In an example, double quotes
+always keep a word whole, so `"+="` on a track matches `+=` there, and not `"+="`.
 
 **Half a box is refused.** That's an unquoted word whose numbers of `[` and `]` differ, unless it's
 nothing but such brackets. So `[target` is reported, and so are `[-l]` and `[c#-x]` in ASCII, where
@@ -101,6 +101,36 @@ a placeholder of half a box, as in `<= max] >=`.
 **A table is prose,** wherever it stands and whatever its cells hold. A paragraph of two lines or
 more is a table if every line begins with `|` in the same column, and its second line has only `|`,
 `-`, `:` and spaces. Like any prose, it breaks a long diagram if it stands between two drawings.
+
+## Strings
+
+```text
+set:
+>>-SET--<name>--=--<value>-><
+
+example: SET name='O''Brien, Pat'
+```
+
+**A single quote at the start of a word opens a string,** and the next one closes it. Two in a row
+inside a string don't close it, and `''` alone is an empty one. A backslash escapes nothing. This
+goes for example lines, commands in blocks and `--example`.
+
+- Spaces, punctuation and double quotes inside a string are ordinary characters.
+- A string is one word, and keeps its quotes. So a placeholder takes `'TO'`, but the keyword `TO`
+  doesn't. A stop shows it whole.
+- Punctuation beside a string is a word of its own, so `name='a b'` is three words. Other text that
+  touches the closing quote is part of the same word, as in `'my notes'.txt`.
+- A single quote later in a word, as in `o'clock`, or between double quotes, is ordinary.
+- An example with a string that's never closed is "not checked", as `a quote is never closed`.
+- A string may run over the lines of one command. It has no say in where the command ends, so a
+  line of it that ends in `;` still ends a statement.
+
+**On a track,** `"'a,b'"` is one word, as in an example. Quoted text that leaves a string open,
+such as `"'"` or `"'tis"`, is split as if its single quotes were ordinary, and still accepts that
+text written bare between spaces. An example that isn't accepted is read a second time for this,
+and there no such text opens a string. So if one of its strings begins with such text and a space,
+as `' '` does with `'`, put the track's word in double quotes, as in `"'"`. Do so too for a word
+that begins with a single quote and isn't quoted on its track.
 
 ## Examples in blocks
 
@@ -124,6 +154,11 @@ A block is read once, for its nearest heading.
 **Fences** are three or more backticks or tildes, and pair up from the top of the manual. Each is
 closed by a line of only its own character, at least as many. One that's never closed runs to the
 end of the manual. If it would open a block, it's reported as a problem, and gives no commands.
+
+**A line of tildes under a title is a fence,** and can hide the fenced blocks after it. It runs to
+the next such line that's at least as long, or else to the end of the manual, and no fence in
+between opens a block. It's reported only if it's left open under a heading of examples. Underline
+titles with another character.
 
 Text that holds a drawing, a drawing's name, an example line or a heading is no block. If a heading
 gets no command, `Example:` is the empty example, and `Examples:` is like any line that ends in a
@@ -215,6 +250,12 @@ block has been found, and they end at an example's verdict. Proved for every inp
   boxes, consumes all its words. If there's no such path it's rejected. It's "not checked" just if
   its diagram is missing or broken, it can't be split into words, or it was found to be unfinished
   (src/report.stet, src/journey.stet, src/paths.stet).
+- The one exception is an example with a single quote, in a manual whose quoted text leaves a string
+  open. It's also accepted if such a path consumes the words of its [second reading](#strings).
+  Finding that text, and the words of that reading, are only tested.
+- In an example's first reading, a word that begins with a single quote is one that a placeholder
+  takes, and no later word begins before its string has closed (src/words.stet). It's only tested
+  which quotes begin a word, what text the word has, and that an unclosed string is caught.
 - A block's command that ends in `;` is accepted if its diagram accepts it with the `;`. Otherwise
   it gets the verdict of what's left without it (src/report.stet). Taking the `;` off is only tested.
 - Each line of a block is in exactly one command, unless it's blank, a table's, a comment or output.
@@ -222,7 +263,8 @@ block has been found, and they end at an example's verdict. Proved for every inp
   (src/commands.stet). It's only tested which lines are of those kinds, which command a line goes
   to, and what text it adds.
 - On that path, a word takes just its own text, quoted text takes its words in order, and a
-  placeholder takes any one word but bare punctuation (src/words.stet).
+  placeholder takes any one word that isn't marked as needing a keyword (src/words.stet). That just
+  bare punctuation, and a track's text in a second reading, are so marked is only tested.
 - The search for that path always ends, whatever empty loops or recursion there are, after a number
   of states that's polynomial in the sizes of the diagrams and the example (src/chart.stet).
 - In a diagram that isn't broken, every box that names a missing diagram has a problem listed at its
@@ -237,9 +279,9 @@ track that can be taken in both directions.
 
 The rest is only tested: which paragraphs are drawings, which characters are track and which cells
 are crossings, which way a track runs, finding blocks, that they change no diagram, that a command
-gets the verdict and track of its printed text, splitting examples and quoted text into words, the
-rules, the highlighting, the furthest point, the printing and the exit code, and that all the steps
-but the search end.
+gets the verdict and track of its printed text, the rest of splitting examples and quoted text into
+words, that strings change nothing for an example with no single quote, the rules, the highlighting,
+the furthest point, the printing and the exit code, and that all the steps but the search end.
 
 | Test | Its input | What it expects |
 |-|-|-|
@@ -249,6 +291,7 @@ but the search end.
 | src/sketched_damage.tests | those manuals with arrows added | the same rules |
 | src/sketched_damage.tests | a `.` or `'` as a word on their track, and two choices that touch | the right rules, or a report |
 | src/quotes.tests | random quoted text, on a main track, a branch and a return | the same text is accepted, the rule has its words, and a stop is marked on the right one |
+| src/strings.tests | random examples, with and without single quotes | a model's words, the same words as before strings if it has none, and one placeholder for each string |
 | src/half_boxes.tests | boxes that have lost a bracket, and short words with brackets | a report for half a box, and none for a sound word |
 | src/ladder.tests | random tangles with crossings | a model's verdicts and rules, and no crash when they're smudged |
 | src/damage.tests | a slip at either end of a drawing, or stray lines between two | a report |

@@ -238,50 +238,59 @@ checked against the diagram before it.
 
 ## What's proved, and what's tested
 
-The proofs begin once a drawing's characters have been read as pieces of track and labels, or a
-block has been found, and they end at an example's verdict. Proved for every input:
-- A drawing that isn't refused gets a route with every path over its pieces from the start to the
-  end, and no other. No path turns straight back, skips a cell, or turns on a crossing. Before the
-  last cell, the route has a word, placeholder or box just where a path comes onto one
-  (src/route.stet, src/walks.stet).
-- A diagram is either broken, or is the routes of all the drawings that were found for it, joined in
-  order (src/manual.stet).
-- An example is accepted if a complete path through those routes, and through the diagrams in their
-  boxes, consumes all its words. If there's no such path it's rejected. It's "not checked" just if
-  its diagram is missing or broken, it can't be split into words, or it was found to be unfinished
-  (src/report.stet, src/journey.stet, src/paths.stet).
-- The one exception is an example with a single quote, in a manual whose quoted text leaves a string
-  open. It's also accepted if such a path consumes the words of its [second reading](#strings).
-  Finding that text, and the words of that reading, are only tested.
-- In an example's first reading, a word that begins with a single quote is one that a placeholder
-  takes, and no later word begins before its string has closed (src/words.stet). It's only tested
-  which quotes begin a word, what text the word has, and that an unclosed string is caught.
-- A block's command that ends in `;` is accepted if its diagram accepts it with the `;`. Otherwise
-  it gets the verdict of what's left without it (src/report.stet). Taking the `;` off is only tested.
-- Each line of a block is in exactly one command, unless it's blank, a table's, a comment or output.
-  Those are in none, except that a command's backslash takes in the next line if it isn't blank
-  (src/commands.stet). It's only tested which lines are of those kinds, which command a line goes
-  to, and what text it adds.
-- On that path, a word takes just its own text, quoted text takes its words in order, and a
-  placeholder takes any one word that isn't marked as needing a keyword (src/words.stet). That just
-  bare punctuation, and a track's text in a second reading, are so marked is only tested.
-- The search for that path always ends, whatever empty loops or recursion there are, after a number
-  of states that's polynomial in the sizes of the diagrams and the example (src/chart.stet).
-- In a diagram that isn't broken, every box that names a missing diagram has a problem listed at its
-  place (src/manual.stet). Its wording, and that no other box has one, are only tested.
+These rules are proved for every input. The reading that comes before them is only tested, so a
+misread drawing or a missed example can still give a wrong answer. REVIEWS.md has such cases.
 
-The proofs use the code's own test of which turns a piece allows. So it's only tested that a path
-obeys the arrows and curves, and never backs from the end of one branch into another. Nor is it
-proved that a sound drawing is never refused, or that the program never crashes.
+**Drawings** (src/route.stet, src/walks.stet, src/manual.stet)
+- If a drawing isn't refused, every path along its track from the start to the end is found, and no
+  other. A path has just the words, placeholders and boxes that it passes before its last cell.
+- No path turns straight back, skips a cell, or turns on a crossing.
+- A diagram is either broken, or is made of all the drawings that were found for it, in order.
+- In a diagram that isn't broken, every box that names a missing diagram has a problem listed at its
+  place.
+
+It's only tested which paragraphs are drawings, which characters are track, crossings, words,
+placeholders or boxes, and which way a track runs. The same goes for a path obeying the arrows and
+curves, and never backing from the end of one branch into another. It's also only tested that a
+damaged drawing is refused and reported, and that a sound drawing or box gets no report.
 
 Checked on every run: that a drawing has no loose end, no track that's off every path, and no level
 track that can be taken in both directions.
 
-The rest is only tested: which paragraphs are drawings, which characters are track and which cells
-are crossings, which way a track runs, finding blocks, that they change no diagram, that a command
-gets the verdict and track of its printed text, the rest of splitting examples and quoted text into
-words, that strings change nothing for an example with no single quote, the rules, the highlighting,
-the furthest point, the printing and the exit code, and that all the steps but the search end.
+**Verdicts** (src/report.stet, src/journey.stet, src/paths.stet, src/words.stet, src/chart.stet)
+- An example is "not checked" just if its diagram is missing or broken, it can't be split into
+  words, or it was found to be unfinished.
+- Any other is accepted if a complete path through its diagram, and through the diagrams in the
+  boxes, consumes all its words. If there's no such path it's rejected.
+- There's one exception to both rules. If a track has quoted text that leaves a string open, such as
+  `"'"`, an example with a single quote is also accepted if its [second reading](#strings) is.
+- On a path, a word takes just its own text, and quoted text takes its words in order. A placeholder
+  takes any one word that hasn't been marked as needing an exact match.
+- Except in a second reading, a placeholder takes a word that begins with a single quote, and the
+  next word doesn't begin until that string has closed.
+- The search for a path always ends, whatever empty loops or recursion there are. The number of
+  states that it visits is polynomial in the sizes of the diagrams and the example.
+
+The rest of splitting examples and quoted text into words is only tested, in both readings. That
+includes which quotes open a string, what text a word has, and that splitting fails just when a
+quote is never closed. So is finding the quoted text that leaves a string open, and that just bare
+punctuation, and that text in a second reading, need an exact match.
+
+**Blocks** (src/commands.stet, src/report.stet)
+- Each line of a block is in exactly one command, unless it's blank, a table's, a comment or output.
+  Those are in none, except that a command's backslash takes in the next line if it isn't blank.
+- A command that ends in `;` is accepted if its diagram accepts it with the `;`. Otherwise it gets
+  the verdict of what's left without it.
+
+It's only tested which lines are a table's, comments or output, which command a line goes to, what
+text it adds, and that a final `;` is noticed and taken off.
+
+**It's only tested that every example gets checked:** that example lines and blocks are found, and
+that each example and command is then checked against the right diagram. These are only tested too:
+- The printed rules, the highlighting, the furthest point, the messages and the exit code.
+- Blocks change no diagram, and a command gets the verdict and track of its printed text.
+- Strings change nothing for an example with no single quote.
+- The program never crashes, and the steps other than the search always end.
 
 | Test | Its input | What it expects |
 |-|-|-|

@@ -75,3 +75,98 @@ Each of these follows from README.md or NOTES.md, but could hurt a user. The wor
    statement with a comment after its `;` is joined to the next one.
 9. **Sound prose can fail a manual,** such as `The files:` over `├── src`. The examples after it
    aren't checked. README.md lists these cases, and they're always reported.
+
+## 2027-01-08, second review, of a243ead
+
+Three more bugs were found. The program wasn't changed, and the bug above is still there.
+
+**Tried on the built program:**
+- 100,000 random tangles in both styles, with the arrows placed in five ways. Each printed rule, and
+  one example's colored track, was compared with a model. All were right where each track had an
+  arrow on its level part, or just before it lands. Arrows where a track leaves found bug 3.
+- About 60 small manuals: signs in names and placeholders, framed boxes, odd spaces, and other ways
+  to write a name or a heading. Wrong command lines, and color on a terminal.
+- Large input. A manual of 3,000 diagrams and 15,000 examples took 2 s. A left-recursive list of
+  50,000 items and 50,000 missing boxes each took less.
+
+### Bug 1: examples can't name a diagram that has a colon in its name
+
+```text
+db:migrate:
+>>-db:migrate--<version>-><
+
+Examples of db:migrate:
+
+    junk
+```
+
+**The right answer** is that `junk` is rejected, with exit code 1, as it is if the diagram is called
+`db-migrate`. README.md says that a command is an example of the diagram that its heading names, and
+puts no limit on names. Many tools name their commands like this, and the program takes the name in
+a rule, in a box and after `--diagram`.
+
+**The program** prints the rule for `db:migrate` and `no examples`, reports nothing, and exits
+with 0. It skips a fenced block under `## Examples of db:migrate` too.
+
+An example line goes to the wrong diagram. The sound `example of db:migrate: db:migrate 3` is read
+as the words `migrate: db:migrate 3` for a diagram `db`. If the manual has a `db` that takes a list
+of `<arg>`, then `example of db:migrate: junk junk junk` is accepted, with exit code 0.
+
+### Bug 2: after `=`, a placeholder with a sign in it becomes a keyword and loses its `>`
+
+```text
+ls:
+►►──ls──--color=<on|off>──►◄
+
+example: ls --color=on
+example: ls --color=<on|off
+```
+
+**The right answer** is either a placeholder, so that the first example is accepted, or a report.
+The program does refuse `--color──=──<on|off>`. Rule 7 in NOTES.md says that a broken drawing is
+never read as if part of it weren't there. README.md's rule for a lone `>` may describe what happens,
+but nothing says that this isn't a placeholder, and no owner would want the keyword `<on|off`.
+
+**The program** prints `ls ::= "ls" "--color" "=" "<on|off"`, rejects the first example and accepts
+the second. It reports no problem, and without the examples it exits with 0. In ASCII,
+`>>-nice--level=<-20..19>-><` gives `"nice" "level" "=" "<" "20..19"` and rejects `nice level=5`,
+which the same drawing in box-drawing characters accepts. `=<#-of-days>` and `=<...>` go wrong too.
+
+### Bug 3: a sound loop is refused if its arrow is on the upright by which it leaves
+
+```text
+list:
+   .---,----.
+   |        ^
+>>-+-<file>-+-><
+
+example: a, b
+```
+
+**The right answer** is `list ::= <file> ("," <file>)*`, with the example accepted. README.md says
+that a return loop needs an arrow, lists `^` as one, and doesn't say where it has to stand. This one
+leaves just one way round. The program gives this answer for a `V` on the left upright instead.
+
+**The program** reports `2:4: no path from the start to the end goes over this track`, which is
+untrue. It prints no rule, the example is "not checked", and the exit code is 1. It does the same
+for a loop below the track with `▼`, in box-drawing characters.
+
+### For the owner to decide
+
+These follow from README.md or NOTES.md, and carry on from the list above.
+
+10. **More examples are skipped without a word, with exit code 0.** That's a block under
+    `Example #1:`, `Example 1a:`, a man page's `EXAMPLES` or reStructuredText's `Examples::`, and a
+    list item `- example: …`. In a block that has one `$ ` prompt, it's also a command whose prompt
+    is `user@box:~$`, or whose `$` is followed by a tab or a no-break space.
+11. **A diagram with a bar at each end vanishes if its name is on the same line,** as in
+    `move: |--MOVE--[nowhere]--|`. The exit code is 0. With `>>-` and `-><` it's reported.
+12. **More signs change a rule with no report.** `>>-git commit --amend -m <msg>-><` has the words
+    `amend` and `m`. A return whose arrow is `<<` or `◂` is a branch with that word on it. Track that
+    an editor has turned into dashes joins a word, as in `COPY——`.
+13. **Text that touches a placeholder has to be spaced out in an example.** `<host>:<port>` rejects
+    `box:22`, and accepts `box : 22`. A diagram that takes `a=1` and has a branch for `"<="` rejects
+    `a<=1`.
+14. **An arrow on each return isn't always enough.** Of 20,000 tangles with no arrow on their plain
+    branches, 231 got another rule than was meant, and 8 more another track, with no report.
+    README.md gives this limit. Should such a tangle be refused?

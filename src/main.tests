@@ -1078,3 +1078,67 @@ test "a track's quoted text changes nothing for an example that it doesn't accep
   )
   with_tool(() => { expect report_on(track, example)[1] == "  {reason}" })
 }
+
+const copying_to = "copy:\n>>-COPY--<file>--TO--<place>-><\n\n"
+const copying_to_rule = "copy ::= \"COPY\" <file> \"TO\" <place>\n"
+const no_examples_on_line_4 = "-:4:1: this heading gets no examples\n"
+
+test "a heading whose block is skipped fails the run" with scenarios {
+  skipped = each("### Basic\n\n```\njunk\n```", "    junk", "```\n# COPY a TO b\n```")
+  expect_result("{copying_to}## Examples\n\n{skipped}\n", CommandResult {
+    exit_code: 1,
+    stdout: "{copying_to_rule}\nno examples\n",
+    stderr: no_examples_on_line_4,
+  })
+}
+
+test "an example of the next diagram doesn't make up for a heading that gets none" with scenarios {
+  text = "{copying_to}Examples:\n    # COPY a b\n\nstop:\n>>-STOP-><\n\nexample: STOP\n"
+  stdout = """
+    {copying_to_rule}stop ::= "STOP"
+
+    accepted (line 10): STOP
+      stop:
+        >>#STOP#><
+
+    1 example: 1 accepted
+
+    """
+  expect_result(text, CommandResult { exit_code: 1, stdout, stderr: no_examples_on_line_4 })
+}
+
+test "a heading that gets no examples is reported even with --example" with scenarios {
+  with_tool(() => {
+    ran = run_command(`- -e "COPY a TO b"`, input: "{copying_to}  Examples:\n")
+    expect ran.stdout.ends_with("\n1 example: 1 accepted\n")
+    expect ran.exit_code == 1 and ran.stderr == no_examples_on_line_4
+  })
+}
+
+test "a heading isn't reported if an example follows it, or if it names a drawing" with scenarios {
+  text = """
+    {copying_to}## Examples
+
+    ### Basic
+
+    Example 1:
+
+        COPY a TO b
+
+    ## Help
+
+    Examples:
+    >>-EXAMPLES-><
+    """
+  stdout = """
+    {copying_to_rule}Examples ::= "EXAMPLES"
+
+    accepted (line 10): COPY a TO b
+      copy:
+        >>#COPY##<file>##TO##<place>#><
+
+    1 example: 1 accepted
+
+    """
+  expect_result(text, CommandResult { stdout })
+}

@@ -93,19 +93,19 @@ fn is_skipped(lines: [Line], row: Int) -> Bool {
   is_table or lines[row].kind is :blank or lines[row].kind.is_comment()
 }
 
+fn is_drawn(lines: [Line], row: Int) -> Bool {
+  paragraph_at(lines, row).any(line => line.kind is :drawing)
+}
+
+fn names_drawing(lines: [Line], row: Int) -> Bool {
+  below = rows(row + 1, lines.size)
+    .first_where(next => lines[next].kind is not :blank and not lines[next].kind.is_fence())
+  lines[row].kind is :name | :plural_heading and below is some(next) and is_drawn(lines, next)
+}
+
 fn spoils_block(lines: [Line], row: Int) -> Bool {
   kind = lines[row].kind
-  drawn_row = if kind is :name {
-    rows(row + 1, lines.size)
-        .first_where(next => lines[next].kind is not :blank and not lines[next].kind.is_fence())
-      else row
-  } else {
-    row
-  }
-
-  kind is :example_line
-    or kind.is_heading()
-    or paragraph_at(lines, drawn_row).any(line => line.kind is :drawing)
+  kind is :example_line or kind.is_heading() or is_drawn(lines, row) or names_drawing(lines, row)
 }
 
 // The row that closes each opening fence, or else the end of the manual.
@@ -126,15 +126,17 @@ fn fence_pairs(lines: [Line]) -> Map<Int, Int> {
   pairs
 }
 
+fn is_markdown_heading(lines: [Line], row: Int) -> Bool {
+  lines[row].kind is :section | :other_section
+    and lines[row].indent == 0
+    and not fence_pairs(lines).any((from, to) => from < row < to)
+}
+
 fn heading_of_fence(lines: [Line], opening: Int) -> Int? {
   above = try lines[..opening].find_last_where(line => line.kind is not :blank)
   if lines[above].kind.is_heading() { return above }
 
-  section = try rows(0, opening).last_where(
-    row => lines[row].kind is :section | :other_section
-      and lines[row].indent == 0
-      and not fence_pairs(lines).any((from, to) => from < row < to)
-  )
+  section = try rows(0, opening).last_where(row => is_markdown_heading(lines, row))
   if lines[section].kind is :section { section } else { none }
 }
 
@@ -249,6 +251,46 @@ test "a manual has the model's commands, and its unclosed fence" (seed: u64) {
 
     on_fences = parsed.problems.filter(problem => problem.message.contains("fence"))
     expect on_fences.map(problem => problem.at.row) == unclosed_fences(lines)
+  }
+}
+
+fn headings_of_examples(lines: [Line]) -> List<Int> {
+  rows(0, lines.size).filter(row => {
+    kind = lines[row].kind
+    (kind.is_heading() and not names_drawing(lines, row))
+      or (kind is :section and is_markdown_heading(lines, row))
+  })
+}
+
+// Whether an example is on this row, or below it with no drawing beginning first.
+fn leads_to_example(lines: [Line], from: Int, example_rows: [Int]) -> Bool {
+  for row in from..lines.size {
+    if example_rows.has(top + row) { return true }
+    if is_drawn(lines, row) and (row == 0 or not is_drawn(lines, row - 1)) { return false }
+  }
+
+  false
+}
+
+test "a heading is reported just if it leads to no example, and its fence isn't reported" (
+  seed: u64,
+) {
+  var rng = random.new(seed)
+  for _ in 0..30 {
+    lines = random_lines(edit rng)
+    example_rows = model_examples(lines).map(example => example.rows[0])
+    with_commands = blocks_in(lines)
+      .filter(((_, block)) => not commands_in(lines, block).is_empty())
+      .map(((heading, _)) => heading)
+    with_open_fence = unclosed_fences(lines).filter_map(row => heading_of_fence(lines, row - top))
+    expected = headings_of_examples(lines).filter(
+      row => not (with_commands + with_open_fence).has(row)
+        and not leads_to_example(lines, row, example_rows)
+    )
+
+    reports = manual.parse(written(lines)).problems.map(problem => problem.describe())
+    expect reports.filter(line => line.contains("heading"))
+      == expected.map(row => "{top + row + 1}:1: this heading gets no examples")
   }
 }
 

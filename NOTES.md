@@ -39,6 +39,8 @@
 15. Reading blocks never changes a printed rule, and never hides or adds a report on a diagram.
 16. A placeholder takes a whole string, whatever spaces and punctuation it holds.
 17. An example with no single quote in it gets the verdict that it would if there were no strings.
+18. With exit code 0, every heading of examples has a command, or an example after it and before the
+    next drawing, or is itself the empty example. A drawing's name is no such heading.
 
 ## Other rules
 - The notation is the style of IBM's manuals, in ASCII or in box-drawing characters, and curves that
@@ -94,6 +96,8 @@
 - An unclosed fence is reported in column 1, even with `--example` or in a manual with no diagram.
   Under a heading of examples it's reported whatever comes later, unless the first thing in it is a
   drawing, a drawing's name, an example line or a heading. Under no such heading, it isn't.
+- A heading that gets no examples is reported in column 1, even in a manual with no diagram. An
+  unclosed fence excuses only its nearest heading, and not a Markdown heading further up.
 - A line that ends in a colon is a drawing's name if only blank lines and fences part it from a
   drawing. Any other may be a command.
 - A command whose heading names no diagram belongs to the diagram above the command, even if that's

@@ -25,11 +25,11 @@ rejected: BACKUP a, b TO CLOUD
 ```
 
 In ASCII the path is `#` and the stop is `X`. A terminal gets color too (`--color on|off|auto`).
-Broken drawings, missing diagrams and unclosed fences go to standard error, as
-`FILE:LINE:COLUMN: message`. The exit code is 0 if all is well, 1 for such a problem or an example
-that isn't accepted, 2 for a wrong command line or an unreadable file, 3 if output was lost, and 141
-if its pipe was closed. An example that begins with a hyphen has to be joined to its option, as in
-`--example=--all`.
+Broken drawings, missing diagrams, unclosed fences and headings that get no examples go to standard
+error, as `FILE:LINE:COLUMN: message`. The exit code is 0 if all is well, 1 for such a problem or an
+example that isn't accepted, 2 for a wrong command line or an unreadable file, 3 if output was lost,
+and 141 if its pipe was closed. An example that begins with a hyphen has to be joined to its option,
+as in `--example=--all`.
 
 Every box that names a missing diagram is reported, unless its own diagram is broken, nameless or a
 duplicate. That fault is reported first, and the boxes are checked once it's mended.
@@ -151,6 +151,15 @@ block, or the run of lines that are blank or indented further than the heading, 
 words, colon or not, such as `## Examples`, has every fenced block up to the next Markdown heading.
 A block is read once, for its nearest heading.
 
+**Examples under any other heading are skipped with no report.** That goes for `Example #1:`,
+`**Example:**` and a man page's `EXAMPLES`.
+
+**A heading that gets no examples is reported,** even with `--example`. That's a plural or Markdown
+heading that gets no command, if no other example comes between it and the next drawing or the
+manual's end. Its block may be under a subheading, be indented under a Markdown heading, or have
+root's `#` prompt, which makes comments. A drawing's name isn't reported, and nor is a heading whose
+unclosed fence is. One example is enough, so a skipped block beside it still goes unreported.
+
 **Fences** are three or more backticks or tildes, and pair up from the top of the manual. Each is
 closed by a line of only its own character, at least as many. One that's never closed runs to the
 end of the manual. If it would open a block, it's reported as a problem, and gives no commands.
@@ -161,8 +170,8 @@ between opens a block. It's reported only if it's left open under a heading of e
 titles with another character.
 
 Text that holds a drawing, a drawing's name, an example line or a heading is no block. If a heading
-gets no command, `Example:` is the empty example, and `Examples:` is like any line that ends in a
-colon. A block between two drawings breaks their diagram.
+gets no command, `Example:` is the empty example, and `Examples:` may name a drawing, like any line
+that ends in a colon. A block between two drawings breaks their diagram.
 
 A block's lines are trimmed. Blank lines, tables and comments are skipped. A comment begins with
 `#`, or with `--` standing alone. For the rest of the block, the first of these that applies decides:
@@ -289,6 +298,7 @@ text it adds, and that a final `;` is noticed and taken off.
 that each example and command is then checked against the right diagram. These are only tested too:
 - The printed rules, the highlighting, the furthest point, the messages and the exit code.
 - Blocks change no diagram, and a command gets the verdict and track of its printed text.
+- A heading that gets no examples is reported.
 - Strings change nothing for an example with no single quote.
 - The program never crashes, and the steps other than the search always end.
 
@@ -305,5 +315,5 @@ that each example and command is then checked against the right diagram. These a
 | src/ladder.tests | random tangles with crossings | a model's verdicts and rules, and no crash when they're smudged |
 | src/damage.tests | a slip at either end of a drawing, or stray lines between two | a report |
 | src/tables.tests | random tables, added to a manual with no headings of examples | no change |
-| src/random_blocks.tests | random manuals with headings, fences, prompts and drawings | a model's commands, each reported as on an example line, and the same diagrams as with no headings |
+| src/random_blocks.tests | random manuals with headings, fences, prompts and drawings | a model's commands, each reported as on an example line, a report on just the headings that get no examples, and the same diagrams as with no headings |
 | test/large.py | very large manuals | the right verdict, in good time |

@@ -36,6 +36,16 @@ pub fn split(lines: [Str]) -> List<Block> {
   found
 }
 
+// The rows of the names that have a drawing under them.
+pub fn drawing_names(blocks: [Block]) -> Set<Int> {
+  var rows = Set<Int>()
+  for index, block in blocks {
+    if block is :name(row, _) and blocks.get(index + 1) is some(:drawing(_)) { rows.add(row) }
+  }
+
+  rows
+}
+
 // Blank lines and fences make no block, so they don't part a name from its paragraph.
 fn ends_with_name(blocks: [Block]) -> Bool { blocks.last() is some(:name(_, _)) }
 

@@ -15,9 +15,23 @@ type Role = plain | in_table | reserved
 
 data Page { lines: [Str], roles: List<Role> }
 
-// The blocks that have a command, in order. An unclosed fence runs to the end of the manual, so
-// there's at most one.
-pub data Found { blocks: List<ExampleBlock> = [], unclosed_fence: Problem? = none }
+pub data UnclosedFence { heading: Heading, problem: Problem }
+
+// Every heading, and the blocks that have a command, in order. An unclosed fence runs to the end of
+// the manual, so there's at most one.
+pub data Found {
+  headings: List<Heading> = [],
+  blocks: List<ExampleBlock> = [],
+  unclosed_fence: UnclosedFence? = none,
+}
+
+// The headings that get no command and no report on their fence.
+pub fn Found.idle_headings(self) -> List<Heading> {
+  used_rows = Set.of(@blocks.map(block => block.heading.row))
+  @headings.filter(
+    heading => not used_rows.has(heading.row) and @unclosed_fence?.heading != heading
+  )
+}
 
 // `split` is what `blocks.split` made of the lines.
 pub fn find(lines: [Str], split: [Block]) -> Found {
@@ -31,6 +45,7 @@ pub fn find(lines: [Str], split: [Block]) -> Found {
 
     heading_above = replace(edit last_heading, heading_on(row, line))
     if last_heading is some(heading) {
+      found.headings.push(heading)
       if page.indented_block(heading) is some(block) { found.blocks.push(block) }
     }
 
@@ -38,6 +53,7 @@ pub fn find(lines: [Str], split: [Block]) -> Found {
 
     if markdown_title(line) is some(title) {
       section = heading_of(row, title.trim_suffix(":"))
+      if section is some(heading) { found.headings.push(heading) }
     } else if blocks.is_fence(line) {
       closing = closing_row(lines, row)
       fence_bottom = if closing is some(last) { last + 1 } else { lines.size }
@@ -54,21 +70,21 @@ fn Found.add_fenced(edit self, page: Page, heading: Heading, opening: Int, closi
   if closing is some(bottom) {
     if page.block(heading, opening + 1, bottom) is some(block) { @blocks.push(block) }
   } else if page.could_begin_block(opening + 1) {
-    @unclosed_fence = Problem {
+    problem = Problem {
       at: Position { row: opening, column: 0 },
       message: "this fence is never closed, so its examples aren't checked",
     }
+
+    @unclosed_fence = UnclosedFence { heading, problem }
   }
 }
 
 fn roles_of(lines: [Str], split: [Block]) -> List<Role> {
   var roles = List.filled(lines.size, Role.plain)
-  for index, block in split {
+  for row in blocks.drawing_names(split) { roles[row] = :reserved }
+  for block in split {
     match block {
-      :name(row, _) => {
-        names_drawing = split.get(index + 1) is some(:drawing(_))
-        if names_drawing or heading_on(row, lines[row]) is not none { roles[row] = :reserved }
-      }
+      :name(row, _) => if heading_on(row, lines[row]) is not none { roles[row] = :reserved }
       :drawing(drawn) => for row in drawn.top..drawn.bottom() { roles[row] = :reserved }
       :example(row, _, _) => roles[row] = :reserved
       :table(top, bottom) => for row in top..bottom { roles[row] = :in_table }

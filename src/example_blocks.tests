@@ -118,3 +118,18 @@ test "a diagram under a Markdown heading takes the commands below it" {
   expect examples("## Examples\n```\nA\n```\n```\nx:\n>>-><\n```\n```\nB\n```")
     == ["3 ?: A", "10 x: B"]
 }
+
+test "a heading that gets no command needs an example before the next drawing" {
+  heading = each("Examples:", "Examples 2 of x:", "## Examples", "# Example of x:")
+  expect problem_lines("{heading}\nProse.{each("", "\nx:\n>>-><\nexample: A")}") == [1]
+  expect problem_lines("{heading}\n{each("example: A", "Example:", "Examples:\n A")}").is_empty()
+}
+
+test "a Markdown heading isn't reported if it names a drawing, or has a command below one" {
+  expect problem_lines(each("## Examples:\n>>-><", "## Examples\nx:\n>>-><\n```\nA\n```"))
+    .is_empty()
+}
+
+test "an unclosed fence excuses only its nearest heading" {
+  expect problem_lines("## Examples\nExamples:\n```\nA").sorted() == [1, 3]
+}

@@ -3,7 +3,7 @@ import unicode
 import ./blocks { Block }
 import ./commands { Command }
 import ./drawing
-import ./example_blocks { ExampleBlock }
+import ./example_blocks { ExampleBlock, Heading }
 import ./grid { Grid, Position }
 import ./markers
 import ./problem { Problem }
@@ -37,6 +37,8 @@ pub fn unclosed_texts(diagrams: Map<Text, Diagram>) -> Set<Text> {
 
 // One that's given on the command line has no row. One from a block has a `command`.
 pub data Example { row: Int?, diagram: Text?, text: Text, command: Command? = none }
+
+fn Example.row_in_manual(self) -> Int { @row else panic("a manual's example has a row") }
 
 pub fn Example.is_finished(self) -> Bool { @command?.is_finished != false }
 
@@ -73,7 +75,8 @@ pub fn parse(text: Str) -> Manual {
 
   set_out = example_blocks.find(lines, split)
   manual.examples = examples_in(split, set_out.blocks, beginnings)
-  if set_out.unclosed_fence is some(problem) { manual.problems.push(problem) }
+  if set_out.unclosed_fence is some(fence) { manual.problems.push(fence.problem) }
+  manual.problems += without_examples(set_out.idle_headings(), split, manual.examples)
 
   for name, edit diagram in manual.diagrams {
     diagram.route = route_through(name, diagram) catch problem {
@@ -140,8 +143,30 @@ fn examples_in(split: [Block], set_out: [ExampleBlock], beginnings: [Beginning])
     }
   }
 
-  examples.sort_by_int(example => example.row else panic("a manual's example has a row"))
+  examples.sort_by_int(example => example.row_in_manual())
   examples
+}
+
+// Reports those of these headings that have no example before the next drawing. `Example:` is its
+// own example, and a drawing's name needs none.
+fn without_examples(headings: [Heading], split: [Block], examples: [Example]) -> List<Problem> {
+  names = blocks.drawing_names(split)
+  example_rows = examples.map(example => example.row_in_manual())
+  drawing_rows = split.filter_map(block => if block is :drawing(grid) { grid.top } else { none })
+  headings.filter_map(heading => {
+    end = first_from(heading.row, drawing_rows) else Int.max_value()
+    has_example = first_from(heading.row, example_rows) is some(row) and row < end
+    if has_example or names.has(heading.row) { return none }
+
+    Problem {
+      at: Position { row: heading.row, column: 0 },
+      message: "this heading gets no examples",
+    }
+  })
+}
+
+fn first_from(row: Int, sorted_rows: [Int]) -> Int? {
+  sorted_rows.get(sorted_rows.partition_point(other => other < row))
 }
 
 fn diagram_above(row: Int, beginnings: [Beginning]) -> Text? {

@@ -320,7 +320,8 @@ test "a finished command is reported as its printed text is on an example line" 
 fn rules_and_reports(text: Str) -> Text {
   parsed = manual.parse(text)
   reports = parsed.problems.map(problem => problem.describe())
-  report.rules(parsed.diagrams) + reports.filter(line => not line.contains("fence")).join("\n")
+  on_diagrams = reports.filter(line => not line.contains("fence") and not line.contains("heading"))
+  report.rules(parsed.diagrams) + on_diagrams.join("\n")
 }
 
 expect rules_and_reports(diagrams) == "x ::= (\"A\" | \"b c\")+\ny ::= \"A\" \";\"\n"

@@ -80,6 +80,7 @@ for name, block, commands in [
     ("a long statement", ["Examples:", *["  a", "  -- b"] * 200_000, "  ;"], 1),
     ("many backslashes", ["Examples:", *["  a \\"] * 200_000, "  a"], 1),
     ("much output", ["Examples:", "````", *["```"] * 200_000, "$ a", "````"], 1),
+    ("many headings with no block", ["## Examples", "Examples:"] * 100_000, 0),
     ("nested headings", [*[" " * n + "Examples:" for n in range(2000)], *[""] * 500_000], 0),
 ]:
     check(name, [*any_words, *block], "a", commands=commands)

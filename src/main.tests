@@ -1142,3 +1142,50 @@ test "a heading isn't reported if an example follows it, or if it names a drawin
     """
   expect_result(text, CommandResult { stdout })
 }
+
+test "examples can name a diagram that has a colon in its name" with scenarios {
+  text = """
+    db:
+    >>-db--<arg>-><
+
+    db:migrate:
+    >>-db:migrate--<version>-><
+
+    example of db:migrate: db:migrate 3
+    example of db:db x
+
+    Examples of db:migrate:
+
+        db junk
+
+    ## Examples of db:seed
+
+    ```
+    db:seed
+    ```
+    """
+  stdout = """
+    db ::= "db" <arg>
+    db:migrate ::= "db:migrate" <version>
+
+    accepted (line 7): db:migrate 3
+      db:migrate:
+        >>#db:migrate##<version>#><
+
+    accepted (line 8): db x
+      db:
+        >>#db##<arg>#><
+
+    rejected (line 12): db junk
+      stopped at word 1, "db": expected "db:migrate"
+      db:migrate:
+        >>Xdb:migrate--<version>-><
+
+    not checked (line 17): db:seed
+      there's no diagram named db:seed
+
+    4 examples: 2 accepted, 1 rejected, 1 not checked
+
+    """
+  expect_result(text, CommandResult { exit_code: 1, stdout })
+}

@@ -41,6 +41,8 @@
 17. An example with no single quote in it gets the verdict that it would if there were no strings.
 18. With exit code 0, every heading of examples has a command, or an example after it and before the
     next drawing, or is itself the empty example. A drawing's name is no such heading.
+19. Putting a colon between two letters of a diagram's name, wherever it's named, changes no verdict,
+    if the name is still its own and each example line has a space after its colon.
 
 ## Other rules
 - The notation is the style of IBM's manuals, in ASCII or in box-drawing characters, and curves that
@@ -91,6 +93,8 @@
 - `a][b` and `]a[` are words, and a lone bracket beside a box needs no quotes.
 - An example line or a heading may be numbered, as in `Example 2:`. `example` and `of` may be in any
   case. `Example:` is the empty example if it gets no command, even above a table.
+- An example line that names no diagram begins after its first colon, spaced or not. So
+  `example:run:` is an example, and a drawing under it is reported as having no name.
 - A fence is any line that begins with three backticks or tildes, however it's indented. Inside a
   fenced block, one that doesn't close it is a line like any other, but it ends an indented block.
 - An unclosed fence is reported in column 1, even with `--example` or in a manual with no diagram.

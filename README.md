@@ -41,6 +41,10 @@ line `example: WORDS` is checked against the diagram above it, and `example of N
 any other. Examples may also be [set out in blocks](#examples-in-blocks). The rest of the manual is
 ignored.
 
+A name may have colons in it, as in `example of db:migrate: WORDS`. In an example line or a heading,
+it ends at the first colon that has white space or the line's end after it. With no such colon, a
+Markdown heading's name is the rest of its line, and an example line's ends at its first colon.
+
 ```text
 list:
                     .-,------.
@@ -311,6 +315,7 @@ that each example and command is then checked against the right diagram. These a
 | src/sketched_damage.tests | a `.` or `'` as a word on their track, and two choices that touch | the right rules, or a report |
 | src/quotes.tests | random quoted text, on a main track, a branch and a return | the same text is accepted, the rule has its words, and a stop is marked on the right one |
 | src/strings.tests | random examples, with and without single quotes | a model's words, the same words as before strings if it has none, and one placeholder for each string |
+| src/names.tests | names with colons and other signs, in each kind of example line and heading | the same verdicts as for a plain name |
 | src/half_boxes.tests | boxes that have lost a bracket, and short words with brackets | a report for half a box, and none for a sound word |
 | src/ladder.tests | random tangles with crossings | a model's verdicts and rules, and no crash when they're smudged |
 | src/damage.tests | a slip at either end of a drawing, or stray lines between two | a report |

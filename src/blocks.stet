@@ -91,10 +91,28 @@ fn is_track_or_branch(line: Str) -> Bool {
     or ["│", "└─", "| ", "`-- "].any(branch => line.starts_with(branch))
 }
 
+// If no spaced colon ends a title, the first colon may, as in `example:COPY a`.
 fn example_on(row: Int, line: Str) -> Block? {
-  (lead, some(text)) = line.cut(':') else return none
+  example_of(row, cut_at_spaced_colon(line)) else example_of(row, line.cut(':'))
+}
+
+fn example_of(row: Int, parts: (Str, Str?)) -> Block? {
+  (lead, some(text)) = parts else return none
   title = try title_of(lead)
   if title.is_plural { none } else { :example(row, title.of, unicode.trim(text)) }
+}
+
+// Cuts at the first colon that has white space or the line's end after it. An earlier one may be
+// part of a name, as in `db:migrate`.
+pub fn cut_at_spaced_colon(line: Str) -> (Str, Str?) {
+  for at, byte in line.bytes {
+    if byte != ':' { continue }
+
+    rest = line[at + 1..]
+    if rest.chars.first()?.is_space() != false { return (line[..at], rest) }
+  }
+
+  (line, none)
 }
 
 // The words that lead in to examples. They may have a number, as in "Example 2.1 of copy".

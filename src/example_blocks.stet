@@ -52,7 +52,7 @@ pub fn find(lines: [Str], split: [Block]) -> Found {
     if row < fence_bottom { continue }
 
     if markdown_title(line) is some(title) {
-      section = heading_of(row, title.trim_suffix(":"))
+      section = heading_of(row, title)
       if section is some(heading) { found.headings.push(heading) }
     } else if blocks.is_fence(line) {
       closing = closing_row(lines, row)
@@ -96,11 +96,13 @@ fn roles_of(lines: [Str], split: [Block]) -> List<Role> {
 }
 
 fn heading_on(row: Int, line: Str) -> Heading? {
-  heading_of(row, try unicode.trim(line).strip_suffix(":"))
+  text = unicode.trim(line)
+  if text.ends_with(":") { heading_of(row, text) } else { none }
 }
 
-fn heading_of(row: Int, lead: Str) -> Heading? {
-  if lead.has(':') { return none }
+// Nothing follows a heading's colon, if it has one.
+fn heading_of(row: Int, text: Str) -> Heading? {
+  (lead, none | some("")) = blocks.cut_at_spaced_colon(text) else return none
 
   Heading { row, of: (try blocks.title_of(lead)).of }
 }

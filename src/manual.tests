@@ -107,3 +107,18 @@ test "a file tree is still prose if one of its lines ends in a colon" {
   )
   expect problems("The files:\n{tree}").is_empty()
 }
+
+test "an example's name ends at the first colon with a space after it, or else at the first" {
+  (line, diagram, text) = each(
+    ("example of a:b: c:d: e", "a:b", "c:d: e"),
+    ("example of a:b:", "a:b", ""),
+    ("example of a:b c: d", "a:b-c", "d"),
+    ("example of a:b:c d", "a", "b:c d"),
+  )
+  expect parse(line).examples == [Example { row: 0, diagram, text }]
+}
+
+test "an example that names no diagram begins after its first colon" {
+  text = each("a", "a: b", "a:", "a of b: c")
+  expect parse("example:{text}").examples == [Example { row: 0, diagram: none, text }]
+}

@@ -88,6 +88,7 @@ for name, block, commands in [
 long_command = ["Examples:", *["  a"] * 200_000, "  b;"]
 check("a stop in a long command", [*any_words, *long_command], "b", "rejected", commands=1)
 
+check("many colons", [*any_words, "## Examples of " + "a:" * 500_000 + "a"], "a")
 check("a long string", [">>-<a>-><"], "'" + "a, ''b " * 500_000 + "'")
 check("many strings", [">>─┬─<a>─┬─><", "   ╰──<──╯"], "'a, b' " * 200_000)
 check("a long unclosed string", [">>-<a>-><"], "'" + "a, " * 500_000, "not checked")

@@ -1189,3 +1189,37 @@ test "examples can name a diagram that has a colon in its name" with scenarios {
     """
   expect_result(text, CommandResult { exit_code: 1, stdout })
 }
+
+const no_placeholder =
+  "this < opens no placeholder. " + "Use a plain name, such as <when>, or put the text in quotes\n"
+
+test "a placeholder after = is reported if it has a sign that it can't hold" with scenarios {
+  expect_result("ls:\n►►──ls──--color=<on|off>──►◄\n\nexample: ls --color=on\n", CommandResult {
+    exit_code: 1,
+    stdout: unchecked(4, "ls --color=on", "ls"),
+    stderr: "-:2:17: {no_placeholder}",
+  })
+}
+
+test "=< is refused unless it's quoted or opens a placeholder" with scenarios {
+  text = """
+    nice:
+    >>-nice--level=<-20..19>-><
+
+    less:
+    >>-k=<n>--"=<"--<m>-><
+
+    example: k=1 =< 2
+    """
+  stdout = """
+    less ::= "k" "=" <n> "=" "<" <m>
+
+    accepted (line 7): k=1 =< 2
+      less:
+        >>#k=<n>##"=<"##<m>#><
+
+    1 example: 1 accepted
+
+    """
+  expect_result(text, CommandResult { exit_code: 1, stdout, stderr: "-:2:16: {no_placeholder}" })
+}

@@ -1,0 +1,37 @@
+// Puts angle brackets on a track, and checks that operators and placeholders aren't mixed up.
+import random
+import ./manual { Manual }
+import ./report
+import ./sketches { pick }
+
+fn on_track(text: Str, line: Str) -> Manual { manual.parse("x:\n>>{line}{text}{line}><") }
+
+// The right-hand side of the track's rule, if it has one.
+fn rule_for(text: Str, line: Str) -> Text? {
+  rules = report.rules(on_track(text, line).diagrams)
+  Text((try rules.strip_prefix("x ::= ")).trim_end())
+}
+
+const scraps: List<Text> = [
+  "on", "20", "a-b", " ", "-", "─", "|", "+", ".", "...", "#", ",", "=", "(", "<", "[", "►",
+]
+
+test "what follows = is the placeholder that it would be alone, or is reported at its <" (
+  seed: u32,
+) {
+  var rng = random.new(seed), name = ""
+  for _ in 0..rng.below(5) { name += pick(edit rng, scraps) }
+
+  for before in ["=", "k=", "k =", "k==", "k!=", "k<=", "k>=", "<k>=", `"k"=`, "[x]="] {
+    for line in ["-", "─"] {
+      text = "{before}<{name}>"
+      if rule_for("<{name}>", line) == "<{name}>" {
+        expect rule_for(text, line) == "{try rule_for(before, line)} <{name}>"
+      } else {
+        problems = on_track(text, line).problems
+        expect problems.map(problem => problem.at.column) == [">>-{before}".size]
+        expect rule_for(text, line) is none
+      }
+    }
+  }
+}

@@ -90,6 +90,11 @@ each track settles it.
 It's lone unless it touches a `<`, `=` or `>` that's no part of a placeholder. So `"->"`, `"2>&1"`
 and `"2>"<file>` need their quotes too.
 
+**An unquoted `=<` is refused, unless its `<` opens a placeholder,** as in `--color=<when>`. A
+placeholder's name needs a letter, a digit or `_`, and can't hold track, `"`, `<`, `[` or `|`. After
+`=` it can't hold `]` either. So `=<on|off>` is reported at its `<`, and so is `=<-20..19>` in ASCII.
+Give the placeholder a plain name, or quote the text, as in `"=<"`.
+
 **Quoted text is split into words** just as it would be without its quotes in an example, so
 `"--color=auto"` is `"--color" "=" "auto"`, and `"<="` is one word. Each is matched exactly, and is
 never a placeholder, a box or track. They're read from the left, even on a return loop. Quoted text
@@ -316,6 +321,7 @@ that each example and command is then checked against the right diagram. These a
 | src/quotes.tests | random quoted text, on a main track, a branch and a return | the same text is accepted, the rule has its words, and a stop is marked on the right one |
 | src/strings.tests | random examples, with and without single quotes | a model's words, the same words as before strings if it has none, and one placeholder for each string |
 | src/names.tests | names with colons and other signs, in each kind of example line and heading | the same verdicts as for a plain name |
+| src/angle_brackets.tests | random text in angle brackets after `=` | the placeholder that it is alone, or a report at its `<` |
 | src/half_boxes.tests | boxes that have lost a bracket, and short words with brackets | a report for half a box, and none for a sound word |
 | src/ladder.tests | random tangles with crossings | a model's verdicts and rules, and no crash when they're smudged |
 | src/damage.tests | a slip at either end of a drawing, or stray lines between two | a report |

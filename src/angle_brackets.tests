@@ -35,3 +35,7 @@ test "what follows = is the placeholder that it would be alone, or is reported a
     }
   }
 }
+
+test "=< is reported at its <, even in a word that's half a box" {
+  expect on_track("k==<[>", "-").problems.map(problem => problem.at.column) == [6]
+}

@@ -124,6 +124,8 @@ fn bare_word(grid: Grid, style: Style, at: Position) -> Label? {
     while continues_word(grid, style, at.right(width)) { width += 1 }
   }
 
+  for offset in 1..=width { check_after_equals(grid, style, at.right(offset)) }
+
   // A heavy, double or dashed line is hardly meant as a word.
   text = grid.text(at, width)
   if text.chars.first_where(char => char is '─'..='╿') is some(line) {
@@ -135,6 +137,18 @@ fn bare_word(grid: Grid, style: Style, at: Position) -> Label? {
   }
 
   Label { symbol: :literal(text), at, width }
+}
+
+// After `=` a `<` is no arrow, so a faulty placeholder such as `<on|off>` would be taken for words.
+fn check_after_equals(grid: Grid, style: Style, at: Position) {
+  is_after_equals = grid.char(at) == '<' and grid.beside(at, :west) == '='
+  if is_after_equals and not begins_placeholder(grid, style, at) {
+    fail Problem {
+      at,
+      message: "this < opens no placeholder. "
+        + "Use a plain name, such as <when>, or put the text in quotes",
+    }
+  }
 }
 
 // A word that's more than just brackets needs as many `[` as `]`.

@@ -73,7 +73,9 @@ test "letters among as many [ as ] are a word, if no box could have left them" {
 test "half a box between two operators isn't taken for a placeholder" {
   (before, after) = (each("<=", "<= ", "k=<", "<<<"), each(">", " >=", "=>", ">>>"))
   line = each("-", "─")
-  expect not is_broken(on_track("{before}[max]{after}", line))
+
+  // An unquoted `=<` is refused even before a whole box.
+  expect is_broken(on_track("{before}[max]{after}", line)) == (before == "k=<")
   expect is_broken(on_track("{before}{each("max]", "[max")}{after}", line))
 }
 

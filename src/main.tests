@@ -1223,3 +1223,33 @@ test "=< is refused unless it's quoted or opens a placeholder" with scenarios {
     """
   expect_result(text, CommandResult { exit_code: 1, stdout, stderr: "-:2:16: {no_placeholder}" })
 }
+
+test "two comparisons aren't the ends of a placeholder" with scenarios {
+  text = """
+    check:
+    >>-CHECK--a <= b AND c >= d-><
+
+    example: CHECK a <= b AND c >= d
+    example: CHECK a junk = d
+
+    rule:
+    ►►──x <= max => ok──►◄
+    """
+  stdout = """
+    check ::= "CHECK" "a" "<=" "b" "AND" "c" ">=" "d"
+    rule ::= "x" "<=" "max" "=" ">" "ok"
+
+    accepted (line 4): CHECK a <= b AND c >= d
+      check:
+        >>#CHECK##a <= b AND c >= d#><
+
+    rejected (line 5): CHECK a junk = d
+      stopped at word 3, "junk": expected "<="
+      check:
+        >>#CHECK##aX<= b AND c >= d-><
+
+    2 examples: 1 accepted, 1 rejected
+
+    """
+  expect_result(text, CommandResult { exit_code: 1, stdout })
+}

@@ -3,6 +3,7 @@ import random
 import ./manual { Manual }
 import ./report
 import ./sketches { pick }
+import ./words
 
 fn on_track(text: Str, line: Str) -> Manual { manual.parse("x:\n>>{line}{text}{line}><") }
 
@@ -38,4 +39,32 @@ test "what follows = is the placeholder that it would be alone, or is reported a
 
 test "=< is reported at its <, even in a word that's half a box" {
   expect on_track("k==<[>", "-").problems.map(problem => problem.at.column) == [6]
+}
+
+const operators: List<Text> = [
+  "<=", "<=", "<=", ">=", "=>", ">>", ">>=", "==", "!=", "<>", "=", ",",
+]
+
+const operands: List<Text> = ["a", "10", "b AND c", "f(x)", "a-b", "日本"]
+
+test "operands and operators on a track have the words that they have in an example" (seed: u32) {
+  var rng = random.new(seed), text = pick(edit rng, operands)
+  for _ in 0..=rng.below(5) {
+    for choices in [operators, operands] {
+      text += pick(edit rng, ["", " "]) + pick(edit rng, choices)
+    }
+  }
+
+  spelled = words.split(text).map(word => "\"{word.text}\"").join(" ")
+  for line in ["-", "─"] { expect rule_for(text, line) == spelled }
+}
+
+test "a placeholder is still one if an operator could be made of only one of its brackets" {
+  (text, rule) = each(
+    ("<=a>", "<=a>"),
+    ("<a=>", "<a=>"),
+    ("<a>=<b>", `<a> "=" <b>`),
+    ("<a> <= <b> >= <c>", `<a> "<=" <b> ">=" <c>`),
+  )
+  expect rule_for(text, each("-", "─")) == rule
 }

@@ -90,6 +90,10 @@ each track settles it.
 It's lone unless it touches a `<`, `=` or `>` that's no part of a placeholder. So `"->"`, `"2>&1"`
 and `"2>"<file>` need their quotes too.
 
+**`<=` and a later `>=`, `=>` or `>>` are two operators,** spaced or not, and never the ends of a
+placeholder. So `a <= b AND c >= d` is seven words. Any other `<` and `>` may enclose a placeholder
+if there's no track between them, so `a << b AND c >> d` needs quotes around its operators.
+
 **An unquoted `=<` is refused, unless its `<` opens a placeholder,** as in `--color=<when>`. A
 placeholder's name needs a letter, a digit or `_`, and can't hold track, `"`, `<`, `[` or `|`. After
 `=` it can't hold `]` either. So `=<on|off>` is reported at its `<`, and so is `=<-20..19>` in ASCII.
@@ -322,6 +326,7 @@ that each example and command is then checked against the right diagram. These a
 | src/strings.tests | random examples, with and without single quotes | a model's words, the same words as before strings if it has none, and one placeholder for each string |
 | src/names.tests | names with colons and other signs, in each kind of example line and heading | the same verdicts as for a plain name |
 | src/angle_brackets.tests | random text in angle brackets after `=` | the placeholder that it is alone, or a report at its `<` |
+| src/angle_brackets.tests | random runs of comparisons on a track | the words that they have in an example |
 | src/half_boxes.tests | boxes that have lost a bracket, and short words with brackets | a report for half a box, and none for a sound word |
 | src/ladder.tests | random tangles with crossings | a model's verdicts and rules, and no crash when they're smudged |
 | src/damage.tests | a slip at either end of a drawing, or stray lines between two | a report |

@@ -206,6 +206,12 @@ fn enclosed_label(grid: Grid, style: Style, at: Position) -> Label? {
   text = grid.text(at.right(1), width - 2)
   if not text.chars.any(char => glyphs.is_name_char(char)) { return none }
 
+  // `<=` and a later `=>`, `>=` or `>>` are two operators.
+  if closer == '>' and grid.beside(at, :east) == '=' {
+    last = at.right(width - 1)
+    if grid.beside(last, :west) == '=' or grid.beside(last, :east) is '=' | '>' { return none }
+  }
+
   // If the `<` could be part of an operator, this is what's left of a box, as in `<= [max] >=`.
   if closer == '>' and text.has(']') and glyph_at(grid, style, at) is none { return none }
 

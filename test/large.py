@@ -42,6 +42,7 @@ check("a long example", nested_loops(1, "─"), "a " * 200_000)
 check("a long track", [">>" + "─a" * 50_000 + "─><"], "a " * 50_000)
 check("long quoted text", ['>>-"' + "a," * 50_000 + '"-><'], "a," * 50_000)
 check("a long word of brackets", [">>-a" + "[]" * 50_000 + "-><"], "a" + "[]" * 50_000)
+check("many comparisons", [">>-" + "a <= b >= " * 20_000 + "c-><"], "a <= b >= " * 20_000 + "c")
 check("many optional words", [">>" + "─┬───┬" * 5000 + "─><", "  " + " ╰─a─╯" * 5000], "a " * 20)
 check(
     "a tall choice",

@@ -1253,3 +1253,47 @@ test "two comparisons aren't the ends of a placeholder" with scenarios {
     """
   expect_result(text, CommandResult { exit_code: 1, stdout })
 }
+
+test "a loop's arrow may stand where it leaves the track, as a branch's may" with scenarios {
+  text = """
+    list:
+       .---,----.
+       |        ^
+    >>-+-<file>-+-><
+
+    example: a, b
+
+    below:
+    ►►─┬─<file>─┬─►◄
+       │        ▼
+       ╰───,────╯
+
+    example: a, b
+
+    either:
+    >>-+-a-+-><
+       V   |
+       '-b-'
+    """
+  stdout = """
+    list ::= <file> ("," <file>)*
+    below ::= <file> ("," <file>)*
+    either ::= "a" | "b"
+
+    accepted (line 6): a, b
+      list:
+           .###,####.
+           #        ^
+        >>#+#<file>#+#><
+
+    accepted (line 13): a, b
+      below:
+        ►►━┳━<file>━┳━►◄
+           ┃        ▼
+           ┗━━━,━━━━┛
+
+    2 examples: 2 accepted
+
+    """
+  expect_result(text, CommandResult { stdout })
+}

@@ -20,9 +20,9 @@ pub table Mark | spelling: Str | ascii: Str | drawn: Str {
 // How a rule spells each of the mark's symbols. Only a phrase has more than one.
 pub fn Mark.symbols(self) -> List<Text> { @spelling.words().map(symbol => "{symbol}") }
 
-// The tracks beside a main one are branches, or else are returns that are shown in one of three
-// ways.
-type Siding = branches | level_arrows | arrowhead | curves
+// The tracks beside a main one are branches, or else are returns that are shown in one of four
+// ways. An `arrowhead` is where they land, and a `leaving_arrow` is where they leave.
+type Siding = branches | level_arrows | arrowhead | leaving_arrow | curves
 
 type Part =
   | bare
@@ -90,8 +90,15 @@ fn random_part(edit rng: Rng, diagram: Str, depth: Int, is_ascii: Bool) -> Part 
   (main, other) = if rng.chance(0.5) { (first, second) } else { (second, first) }
   if rng.chance(0.3) { return :pair(main, other) }
 
-  var siding =
-    pick(edit rng, [Siding.branches, :branches, :branches, :level_arrows, :arrowhead, :curves])
+  var siding = pick(edit rng, [
+    Siding.branches,
+    :branches,
+    :branches,
+    :level_arrows,
+    :arrowhead,
+    :leaving_arrow,
+    :curves,
+  ])
   if is_ascii and siding is :curves { siding = :arrowhead }
 
   var one_side: List<Part> = [other], other_side = List<Part>()
@@ -143,10 +150,10 @@ fn Sketch.extent(self, part: Part) -> Extent {
   }
 }
 
-// An arrowhead needs a row beside the main track.
+// An arrow on an upright needs a row beside the main track.
 fn Sketch.clearance(self, siding: Siding, main: Part, is_below: Bool) -> Extent {
   var inner = @extent(main)
-  if siding is :arrowhead {
+  if siding is :arrowhead | :leaving_arrow {
     if is_below { inner.below = max(inner.below, 1) } else { inner.above = max(inner.above, 1) }
   }
 
@@ -268,6 +275,8 @@ fn Sketch.draw_sidings(
   if siding is :arrowhead {
     @write(merge, @styled("-", "─"))
     @write(merge.step(side), @arrow(side.opposite()))
+  } else if siding is :leaving_arrow {
+    @write(fork.step(side), @arrow(side))
   } else if siding is :curves {
     @lettering[fork] = @track_char(Set.of([side, heading]))
     @lettering[merge] = @track_char(Set.of([side, heading.opposite()]))

@@ -43,6 +43,7 @@
     next drawing, or is itself the empty example. A drawing's name is no such heading.
 19. Putting a colon between two letters of a diagram's name, wherever it's named, changes no verdict,
     if the name is still its own and each example line has a space after its colon.
+20. A plain loop gives the same rule wherever on its return its one arrow stands.
 
 ## Other rules
 - The notation is the style of IBM's manuals, in ASCII or in box-drawing characters, and curves that
@@ -53,6 +54,8 @@
 - An upright with no arrow can be taken either way, and joins every branch that meets it.
 - A branch with no arrow keeps the heading of the track that it leaves, so a branch of a return loop
   runs right to left. A track that can only be entered from the right runs left.
+- A track that would lead nowhere as a branch, since an arrow or a curve bars its far end, runs the
+  other way. One that can be a branch is one.
 - A loop's return with no arrow runs against the track that it leaves, even if that one runs left.
 - A tangle with too few arrows isn't refused. If a track with no arrow could take its direction from
   either of two others, the one that's found first decides.

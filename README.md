@@ -71,7 +71,8 @@ bottom. The track after the start marker sets the style, so after `>>-` a word s
 to be quoted, and after `>>─` it needn't be.
 
 A branch runs left to right, so **a return loop needs an arrow**, unless its curves allow only one
-way round. A curve that's set into a line can be taken only as it bends:
+way round. The arrow may stand anywhere on the return, on its level part or on either upright. A
+curve that's set into a line can be taken only as it bends:
 
 ```text
 curves:
@@ -84,7 +85,8 @@ example: b c d c
 **A tangle with too few arrows isn't refused,** and may not be read as it was meant. A track with no
 arrow may continue one track round a bend, and also be a branch of another that runs the opposite
 way. It then takes its direction from one of them, and may read differently upside down. An arrow on
-each track settles it.
+each track settles it. An arrow that two returns share where they leave is enough for both, but if
+just one of them has another, the second is read as a branch that leads into it.
 
 **A lone `<` or `>` on a track is an arrow,** so an operator has to be quoted, as in `"<"`.
 It's lone unless it touches a `<`, `=` or `>` that's no part of a placeholder. So `"->"`, `"2>&1"`
@@ -322,6 +324,7 @@ that each example and command is then checked against the right diagram. These a
 | src/sketched_damage.tests | those manuals, with one of ten kinds of damage inside the track | a report and no rule, or the same rules if it's harmless |
 | src/sketched_damage.tests | those manuals with arrows added | the same rules |
 | src/sketched_damage.tests | a `.` or `'` as a word on their track, and two choices that touch | the right rules, or a report |
+| src/arrows.tests | loops and branches of several shapes, with one arrow in each place in turn | the same rule |
 | src/quotes.tests | random quoted text, on a main track, a branch and a return | the same text is accepted, the rule has its words, and a stop is marked on the right one |
 | src/strings.tests | random examples, with and without single quotes | a model's words, the same words as before strings if it has none, and one placeholder for each string |
 | src/names.tests | names with colons and other signs, in each kind of example line and heading | the same verdicts as for a plain name |

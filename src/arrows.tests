@@ -105,6 +105,16 @@ test "so has a loop whose return has branches" {
   expect_rule(picture, `"a" (","? "a")*`)
 }
 
+test "two loops may share the arrow by which they leave" {
+  picture = """
+       ╭─────;─────╮
+       │     ╭──,──┤
+       │     │     ▲
+    >>─┴──a──┴──b──┴─><
+    """
+  expect_rule(picture, `"a" "b" ("," "b")* (";" "a" "b" ("," "b")*)*`)
+}
+
 test "a branch is one wherever its arrow stands" {
   picture = each(
     """
@@ -122,4 +132,20 @@ test "a branch is one wherever its arrow stands" {
       """,
   )
   expect_rule(picture, `"a"?`)
+}
+
+test "a track with no arrow is still a branch if it leads into a return that has one" {
+  picture = """
+       ╭───b───╮
+       ├──◄,───┤
+       │       ▲
+    >>─┴───a───┴─><
+    """
+  expect report.rules(manual.parse("x:\n{picture}").diagrams).trim_end()
+    == `x ::= ("b" ",")* "a" ("," ("b" ",")* "a")*`
+}
+
+test "a loop needs no arrow if the curve at either end allows only one way round" {
+  track = each(">>─╰──a──┴─><", ">>─┴──a──╯─><")
+  expect report.rules(manual.parse("x:\n   ╭──,──╮\n{track}").diagrams) == "x ::= {list}\n"
 }

@@ -2,6 +2,7 @@
 //
 // A branch and a return loop can have the same shape, so this is what keeps a path from coming to
 // the end of one branch and backing into another.
+import graph
 import ./drawing { Drawing }
 import ./glyphs { Glyph }
 import ./grid { Heading, Position }
@@ -13,7 +14,7 @@ pub fn direct(edit track: Pieces, drawn: Drawing) {
   forks = track.keys().filter(at => drawn.glyphs[at] is not :line(_) and looks_like_fork(track, at))
   for at in forks { track[at].shape = :junction }
 
-  spread(edit track)
+  direct_runs(edit track)
 
   // If a branch runs the other way, it's really one track that crosses the line and turns back.
   for at in forks {
@@ -95,17 +96,31 @@ fn can_spare(cells: Map<Position, Glyph>, track: Pieces, at: Position, side: Hea
 // A cell of a run, and a way for that run to go.
 data Entry { at: Position, heading: Heading }
 
-// A run follows its arrows. Without any, it keeps the heading of the run that it branches from.
-// Only the runs that are left over after that are entered by a U-turn. One from the end of a run
-// is the last resort, since it may be backing into a track that merges with that run.
-fn spread(edit track: Pieces) {
-  var unexplored = Deque<Entry>()
-  for arrow in arrows(track) {
+// A run follows its arrows, and the others take their flow from those. But one that then leads
+// nowhere is a loop's return that was taken for a branch. It's turned round, as if it had an arrow,
+// and the rest are directed afresh.
+fn direct_runs(edit track: Pieces) {
+  var settled = replace(edit track, Map()), settled_cells = Deque<Entry>()
+  for arrow in arrows(settled) {
     // The first arrow of a run directs all of it, so the others can be skipped.
-    if track.get(arrow.at.step(:west)) is some(before) and before.flow is not none { continue }
-    direct_run(edit track, edit unexplored, arrow)
+    if settled.get(arrow.at.step(:west)) is some(before) and before.flow is not none { continue }
+    direct_run(edit settled, edit settled_cells, arrow)
   }
 
+  loop {
+    track = copy settled
+    spread(edit track, copy settled_cells)
+    turned = dead_ends(track).flat_map(end => way_back(settled, end))
+    if turned.is_empty() { return }
+
+    direct_free_runs(edit settled, edit settled_cells, turned)
+  }
+}
+
+// A run with no flow keeps the heading of the run that it branches from. Only the runs that are
+// left over after that are entered by a U-turn. One from the end of a run is the last resort, since
+// it may be backing into a track that merges with that run.
+fn spread(edit track: Pieces, take unexplored: Deque<Entry>) {
   var u_turns_from_ends = List<Entry>()
   while not unexplored.is_empty() {
     var u_turns = List<Entry>()
@@ -177,4 +192,56 @@ fn turnings(track: Pieces, from: Entry, along: Heading) -> List<Turning> {
   }
 
   found
+}
+
+fn dead_ends(track: Pieces) -> List<Entry> {
+  track.filter_map((at, piece) => {
+    cell = Entry { at, heading: try piece.flow }
+    if not piece.arms.has(cell.heading) and is_dead_end(track, cell) { cell } else { none }
+  })
+}
+
+// Whether a path that comes to this end of a run has no way onto another.
+fn is_dead_end(track: Pieces, end: Entry) -> Bool {
+  for along in [Heading.north, Heading.south] {
+    var at = end.at, entering = end.heading
+    while track[at].allows(entering, along) {
+      at = at.step(along)
+      entering = along
+      piece = track[at]
+      if piece.allows(along, :east) or piece.allows(along, :west) { return false }
+    }
+  }
+
+  true
+}
+
+// The runs that a path would take from a dead end, as far as it has no choice. There are none if
+// arrows show that it's the run ahead that's wrong, or if they'd lead nowhere too.
+fn way_back(settled: Pieces, dead_end: Entry) -> List<Entry> {
+  if settled[dead_end.at].flow is not none or arrows_lead_away(settled, dead_end.at) { return [] }
+
+  first = Entry { at: dead_end.at, heading: dead_end.heading.opposite() }
+  entries = graph.reachable([first], entry => {
+    end = end_of_run(settled, entry)
+    ways = turnings(settled, end, :north) + turnings(settled, end, :south)
+    ways.filter(turning => turning.is_only_way).map(turning => turning.entry)
+  })
+
+  if entries.any(entry => is_dead_end(settled, end_of_run(settled, entry))) {
+    []
+  } else {
+    entries.keys()
+  }
+}
+
+// Whether this cell's upright has an arrow that points away from it, and none that points to it.
+fn arrows_lead_away(track: Pieces, at: Position) -> Bool {
+  above = beyond(track, at, :north).filter_map(cell => track[cell].flow)
+  below = beyond(track, at, :south).filter_map(cell => track[cell].flow)
+  (above.has(:north) or below.has(:south)) and not (above.has(:south) or below.has(:north))
+}
+
+fn end_of_run(track: Pieces, entry: Entry) -> Entry {
+  Entry { ..entry, at: beyond(track, entry.at, entry.heading).last() else entry.at }
 }

@@ -102,7 +102,12 @@ fn random_part(edit rng: Rng, diagram: Str, depth: Int, is_ascii: Bool) -> Part 
   if is_ascii and siding is :curves { siding = :arrowhead }
 
   var one_side: List<Part> = [other], other_side = List<Part>()
-  if rng.chance(0.3) { one_side.push(random_leaf(edit rng, diagram)) }
+
+  // Of two returns that share a leaving arrow, either could be a branch that leads into the other.
+  if siding is not :leaving_arrow and rng.chance(0.3) {
+    one_side.push(random_leaf(edit rng, diagram))
+  }
+
   if siding is :branches and rng.chance(0.3) { other_side.push(random_leaf(edit rng, diagram)) }
   if rng.chance(0.5) { swap(edit one_side, edit other_side) }
   :sidings(siding, main, one_side, other_side)

@@ -27,6 +27,12 @@ def nested_loops(depth, separator):
     return lines
 
 
+def stepped_loop(steps):
+    """A loop whose only arrow is at the far end of its return."""
+    stairs = ["   │" + "  " * n + " ╰─╮" for n in range(steps)]
+    return ["   ╭,╮", *stairs, "   │" + "  " * steps + " ▲", ">>─┴" + "──" * steps + "a┴─><"]
+
+
 def tangle(rungs, ties):
     rng = random.Random(1)
     spans = [sorted(rng.sample(range(rungs), 2)) for _ in range(ties)]
@@ -51,6 +57,12 @@ check(
 )
 check("nested loops", nested_loops(200, ","), "a, a, a")
 check("nested empty loops", [line.replace("a", "─") for line in nested_loops(200, "─")], "")
+check("a return of many steps", stepped_loop(1000), "a, a")
+check(
+    "many loops with an arrow where they leave",
+    [">>" + "─┬─a─┬" * 5000 + "─><", "  " + " │   ▼" * 5000, "  " + " ╰─,─╯" * 5000],
+    "a, a " * 5000,
+)
 check("a tangle", tangle(30, 200), "a " * 201)
 check(
     "a long chain of boxes",

@@ -1,12 +1,7 @@
 # Notes
 
 ## Open questions
-- Strings clash with rule 11 where a track has quoted text such as `"'"` or `"'tis"`, which opens a
-  string when it's written bare. The rule is kept. An example is read for strings first. If that
-  isn't accepted, it's read again with all such text that stands between spaces taken as on its
-  track, and is accepted if that reading is. So `>>-SAY--"'"-><` still accepts `SAY '`. Should rule
-  11 give way, so that the example has to be `SAY "'"`? That would also settle an example that needs
-  both readings at once, as `' ' a'` does for `"'" <x>`. It isn't accepted without double quotes.
+None.
 
 ## Rules that must always hold
 1. A path never reverses at a junction.
@@ -28,7 +23,9 @@
     table may part a heading from its block, or end a block or a command, and the line before it
     may be a heading or a command.
 11. Text with no space in it that's quoted on a track accepts that same text, written without quotes
-    and between spaces, in an example. The open question has the one exception.
+    and between spaces, in an example. The one exception is an example that needs both readings at
+    once, since some track's quoted text stands between spaces in it and has to open a string there.
+    So `"'" <x>` doesn't accept `' ' a'` without double quotes around the track's word.
 12. A box such as `[target]`, with a letter or digit just inside each bracket, is reported if it
     loses one of the two. The exception is where another `[` before it, or `]` after it, takes the
     lost one's place, with no track between.

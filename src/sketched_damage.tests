@@ -64,7 +64,10 @@ fn Damage.is_harmless(self, sketch: Sketch, at: Position) -> Bool {
         sketch.arms.keys().filter(cell => is_on_upright(sketch, cell)) + sketch.framed.keys()
       not anchors.any(anchor => anchor.row == at.row and anchor.column > at.column)
     }
-    :thickened | :made_level | :made_upright | :overwritten | :stray_word | :stray_track => false
+    // In box-drawing characters, an arrow joins a plain line as well as a junction.
+    :made_level => (sketch.char(at) == '┬' and sketch.char(at.step(:south)) == '▼')
+      or (sketch.char(at) == '┴' and sketch.char(at.step(:north)) == '▲')
+    :thickened | :made_upright | :overwritten | :stray_word | :stray_track => false
   }
 }
 

@@ -1,6 +1,6 @@
 // Finds the blocks of commands that a manual sets out under headings such as `Examples:`.
 import unicode
-import ./blocks { Block }
+import ./passages { Passage }
 import ./commands { Command, Line }
 import ./grid { Position }
 import ./problem { Problem }
@@ -33,8 +33,8 @@ pub fn Found.idle_headings(self) -> List<Heading> {
   )
 }
 
-// `split` is what `blocks.split` made of the lines.
-pub fn find(lines: [Str], split: [Block]) -> Found {
+// `split` is what `passages.split` made of the lines.
+pub fn find(lines: [Str], split: [Passage]) -> Found {
   page = Page { lines, roles: roles_of(lines, split) }
   var found = Found {}
   var last_heading: Heading? = none  // if only blank lines have followed it
@@ -54,7 +54,7 @@ pub fn find(lines: [Str], split: [Block]) -> Found {
     if markdown_title(line) is some(title) {
       section = heading_of(row, title)
       if section is some(heading) { found.headings.push(heading) }
-    } else if blocks.is_fence(line) {
+    } else if passages.is_fence(line) {
       closing = closing_row(lines, row)
       fence_bottom = if closing is some(last) { last + 1 } else { lines.size }
       if (heading_above else section) is some(heading) {
@@ -79,11 +79,11 @@ fn Found.add_fenced(edit self, page: Page, heading: Heading, opening: Int, closi
   }
 }
 
-fn roles_of(lines: [Str], split: [Block]) -> List<Role> {
+fn roles_of(lines: [Str], split: [Passage]) -> List<Role> {
   var roles = List.filled(lines.size, Role.plain)
-  for row in blocks.drawing_names(split) { roles[row] = :reserved }
-  for block in split {
-    match block {
+  for row in passages.drawing_names(split) { roles[row] = :reserved }
+  for passage in split {
+    match passage {
       :name(row, _) => if heading_on(row, lines[row]) is not none { roles[row] = :reserved }
       :drawing(drawn) => for row in drawn.top..drawn.bottom() { roles[row] = :reserved }
       :example(row, _, _) => roles[row] = :reserved
@@ -102,9 +102,9 @@ fn heading_on(row: Int, line: Str) -> Heading? {
 
 // Nothing follows a heading's colon, if it has one.
 fn heading_of(row: Int, text: Str) -> Heading? {
-  (lead, none | some("")) = blocks.cut_at_spaced_colon(text) else return none
+  (lead, none | some("")) = passages.cut_at_spaced_colon(text) else return none
 
-  Heading { row, of: (try blocks.title_of(lead)).of }
+  Heading { row, of: (try passages.title_of(lead)).of }
 }
 
 // What follows the `#`s and the space of a Markdown heading.
@@ -127,7 +127,7 @@ fn Page.indented_block(self, heading: Heading) -> ExampleBlock? {
 }
 
 fn is_within(line: Str, margin: Int) -> Bool {
-  is_blank(line) or (grid.indent_of(line) > margin and not blocks.is_fence(line))
+  is_blank(line) or (grid.indent_of(line) > margin and not passages.is_fence(line))
 }
 
 fn is_blank(line: Str) -> Bool { unicode.trim(line).is_empty() }

@@ -1,6 +1,6 @@
 // Reads a manual's diagrams and examples, and notes what's wrong with the diagrams.
 import unicode
-import ./blocks { Block }
+import ./passages { Passage }
 import ./commands { Command }
 import ./drawing
 import ./example_blocks { ExampleBlock, Heading }
@@ -68,7 +68,7 @@ pub fn parse(text: Str) -> Manual {
   }
 
   lines = text.trim_prefix("\u{feff}").lines()
-  split = blocks.split(lines)
+  split = passages.split(lines)
   var manual = Manual { diagrams: Map(), examples: [], problems: [] }
   beginnings = manual.gather(split)
   manual.has_drawing = not beginnings.is_empty()
@@ -94,14 +94,14 @@ data Beginning { row: Int, name: Text? }
 
 // Finds each diagram's drawings. This knows nothing of blocks of examples, so that they can't
 // change a diagram.
-fn Manual.gather(edit self, split: [Block]) -> List<Beginning> {
+fn Manual.gather(edit self, split: [Passage]) -> List<Beginning> {
   var beginnings = List<Beginning>()
   var last_name: Text? = none, current: Text? = none
   var first_text_row: Int? = none  // of the names and prose since the last drawing
   var is_refused = false           // whether the last diagram had no name of its own
-  for block in split {
+  for passage in split {
     name_above = last_name.take()
-    match block {
+    match passage {
       :name(row, name) => {
         last_name = name
         first_text_row = first_text_row else row
@@ -127,11 +127,15 @@ fn Manual.gather(edit self, split: [Block]) -> List<Beginning> {
 }
 
 // The example lines and the commands of the blocks, in the manual's order.
-fn examples_in(split: [Block], set_out: [ExampleBlock], beginnings: [Beginning]) -> List<Example> {
+fn examples_in(
+  split: [Passage],
+  set_out: [ExampleBlock],
+  beginnings: [Beginning],
+) -> List<Example> {
   var examples = List<Example>()
   heading_rows = Set.of(set_out.map(block => block.heading.row))
-  for block in split {
-    if block is :example(row, of, text) and not heading_rows.has(row) {
+  for passage in split {
+    if passage is :example(row, of, text) and not heading_rows.has(row) {
       examples.push(Example { row, diagram: of else diagram_above(row, beginnings), text })
     }
   }
@@ -149,10 +153,11 @@ fn examples_in(split: [Block], set_out: [ExampleBlock], beginnings: [Beginning])
 
 // Reports those of these headings that have no example before the next drawing. `Example:` is its
 // own example, and a drawing's name needs none.
-fn without_examples(headings: [Heading], split: [Block], examples: [Example]) -> List<Problem> {
-  names = blocks.drawing_names(split)
+fn without_examples(headings: [Heading], split: [Passage], examples: [Example]) -> List<Problem> {
+  names = passages.drawing_names(split)
   example_rows = examples.map(example => example.row_in_manual())
-  drawing_rows = split.filter_map(block => if block is :drawing(grid) { grid.top } else { none })
+  drawing_rows =
+    split.filter_map(passage => if passage is :drawing(grid) { grid.top } else { none })
   headings.filter_map(heading => {
     end = first_from(heading.row, drawing_rows) else Int.max_value()
     has_example = first_from(heading.row, example_rows) is some(row) and row < end

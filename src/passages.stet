@@ -1,19 +1,19 @@
-// Splits a manual into names, drawings, examples and the prose around them.
+// Splits a manual into passages: names, drawings, example lines and the prose around them.
 import unicode
 import ./grid { Grid }
 import ./markers
 import ./tables
 import ./words
 
-pub type Block =
+pub type Passage =
   | name(row: Int, name: Text)  // copy:
   | drawing(Grid)
   | example(row: Int, of: Text?, text: Text)  // example: COPY a, or example of copy: COPY a
   | table(top: Int, bottom: Int)
   | prose(row: Int)
 
-pub fn split(lines: [Str]) -> List<Block> {
-  var found = List<Block>(), top = 0, table_bottom: Int? = none
+pub fn split(lines: [Str]) -> List<Passage> {
+  var found = List<Passage>(), top = 0, table_bottom: Int? = none
   for row, line in lines {
     is_under_name = ends_with_name(found)
 
@@ -25,7 +25,7 @@ pub fn split(lines: [Str]) -> List<Block> {
     if one_liner is none and not is_blank_or_fence(line) { continue }
 
     if top < row { found.push(paragraph(top, lines[top..row], is_under_name)) }
-    if one_liner is some(block) { found.push(block) }
+    if one_liner is some(passage) { found.push(passage) }
     top = row + 1
   }
 
@@ -37,17 +37,17 @@ pub fn split(lines: [Str]) -> List<Block> {
 }
 
 // The rows of the names that have a drawing under them.
-pub fn drawing_names(blocks: [Block]) -> Set<Int> {
+pub fn drawing_names(passages: [Passage]) -> Set<Int> {
   var rows = Set<Int>()
-  for index, block in blocks {
-    if block is :name(row, _) and blocks.get(index + 1) is some(:drawing(_)) { rows.add(row) }
+  for index, passage in passages {
+    if passage is :name(row, _) and passages.get(index + 1) is some(:drawing(_)) { rows.add(row) }
   }
 
   rows
 }
 
-// Blank lines and fences make no block, so they don't part a name from its paragraph.
-fn ends_with_name(blocks: [Block]) -> Bool { blocks.last() is some(:name(_, _)) }
+// Blank lines and fences make no passage, so they don't part a name from its paragraph.
+fn ends_with_name(passages: [Passage]) -> Bool { passages.last() is some(:name(_, _)) }
 
 // The row after the paragraph that begins at `top`, if that paragraph is a table.
 fn bottom_of_table(lines: [Str], top: Int, is_under_name: Bool) -> Int? {
@@ -65,19 +65,19 @@ pub fn is_fence(line: Str) -> Bool {
   text.starts_with("```") or text.starts_with("~~~")
 }
 
-fn one_liner_on(row: Int, line: Str, is_under_name: Bool) -> Block? {
+fn one_liner_on(row: Int, line: Str, is_under_name: Bool) -> Passage? {
   text = unicode.trim(line)
   example_on(row, text) else name_on(row, text, is_under_name)
 }
 
-fn paragraph(top: Int, lines: [Str], is_under_name: Bool) -> Block {
+fn paragraph(top: Int, lines: [Str], is_under_name: Bool) -> Passage {
   if tables.is_table(lines) { return :table(top, top + lines.size) }
 
   grid = Grid(top, lines)
   if markers.is_drawing(grid, is_under_name) { :drawing(grid) } else { :prose(top) }
 }
 
-fn name_on(row: Int, line: Str, is_under_name: Bool) -> Block? {
+fn name_on(row: Int, line: Str, is_under_name: Bool) -> Passage? {
   name = try line.strip_suffix(":")
   if is_under_name and is_track_or_branch(line) { return none }
 
@@ -92,11 +92,11 @@ fn is_track_or_branch(line: Str) -> Bool {
 }
 
 // If no spaced colon ends a title, the first colon may, as in `example:COPY a`.
-fn example_on(row: Int, line: Str) -> Block? {
+fn example_on(row: Int, line: Str) -> Passage? {
   example_of(row, cut_at_spaced_colon(line)) else example_of(row, line.cut(':'))
 }
 
-fn example_of(row: Int, parts: (Str, Str?)) -> Block? {
+fn example_of(row: Int, parts: (Str, Str?)) -> Passage? {
   (lead, some(text)) = parts else return none
   title = try title_of(lead)
   if title.is_plural { none } else { :example(row, title.of, unicode.trim(text)) }

@@ -1,8 +1,8 @@
 // Finds the blocks of commands that a manual sets out under headings such as `Examples:`.
 import unicode
-import ./passages { Passage }
 import ./commands { Command, Line }
 import ./grid { Position }
+import ./passages { Passage }
 import ./problem { Problem }
 
 // `of` is the diagram that it names.

@@ -6,8 +6,9 @@ import cli
 import io
 import printf
 import terminal
+import ./examples { Example }
 import ./journey { Railway }
-import ./manual { Example, Manual }
+import ./manual { Manual }
 import ./report { Verdict }
 import ./words
 

@@ -1,8 +1,9 @@
 // Quotes random text on every kind of track, and writes the same text bare in an example.
 import random
 import unicode
+import ./examples { Example }
 import ./journey { Railway }
-import ./manual { Example }
+import ./manual
 import ./report
 import ./sketches { pick }
 import ./words

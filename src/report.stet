@@ -1,9 +1,10 @@
 // The text that the command prints.
 import printf
+import ./examples { Example }
 import ./grammar
 import ./highlight
 import ./journey { Railway, Stop }
-import ./manual { Diagram, Example }
+import ./manual { Diagram }
 import ./paths { allows }
 import ./words { Word }
 

@@ -2,9 +2,10 @@
 // the sketch a cell at a time.
 import graph
 import random
+import ./examples { Example }
 import ./grid { Heading, Position }
 import ./journey { Railway }
-import ./manual { Example }
+import ./manual
 import ./report
 import ./sketches { Depth, Mark, Sketch, pick, text_of, toward }
 

@@ -1,7 +1,8 @@
 // Tries strings in single quotes on random examples, and compares their words with a slow model's.
 import random
+import ./examples { Example }
 import ./journey { Railway }
-import ./manual { Example }
+import ./manual
 import ./report { Verdict }
 import ./sketches { pick }
 import ./words { Word }

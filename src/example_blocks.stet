@@ -1,82 +1,69 @@
 // Finds the blocks of commands that a manual sets out under headings such as `Examples:`.
 import unicode
 import ./commands { Command, Line }
-import ./grid { Position }
+import ./grid
 import ./passages { Passage }
-import ./problem { Problem }
+import ./titles { Heading }
 
-// `of` is the diagram that it names.
-pub data Heading { row: Int, of: Text? }
-
-pub data ExampleBlock { heading: Heading, commands: List<Command> }
+// A heading, and the commands of all its blocks. `unclosed_fence` is the row of a fence that would
+// have opened one of them.
+pub data Section { heading: Heading, commands: List<Command> = [], unclosed_fence: Int? = none }
 
 // No block holds a `reserved` line, which is a drawing's, its name, an example line or a heading.
 type Role = plain | in_table | reserved
 
 data Page { lines: [Str], roles: List<Role> }
 
-pub data UnclosedFence { heading: Heading, problem: Problem }
-
-// Every heading, and the blocks that have a command, in order. An unclosed fence runs to the end of
-// the manual, so there's at most one.
-pub data Found {
-  headings: List<Heading> = [],
-  blocks: List<ExampleBlock> = [],
-  unclosed_fence: UnclosedFence? = none,
-}
-
-// The headings that get no command and no report on their fence.
-pub fn Found.idle_headings(self) -> List<Heading> {
-  used_rows = Set.of(@blocks.map(block => block.heading.row))
-  @headings.filter(
-    heading => not used_rows.has(heading.row) and @unclosed_fence?.heading != heading
-  )
-}
-
-// `split` is what `passages.split` made of the lines.
-pub fn find(lines: [Str], split: [Passage]) -> Found {
+// Returns a section for every heading, in the manual's order.
+pub fn find(lines: [Str], split: [Passage]) -> List<Section> {
   page = Page { lines, roles: roles_of(lines, split) }
-  var found = Found {}
-  var last_heading: Heading? = none  // if only blank lines have followed it
-  var section: Heading? = none       // the latest Markdown heading, if it's one of examples
-  var fence_bottom = 0               // the row after the latest pair of fences
+  headings = headings_by_row(split)
+  var sections = List<Section>()
+  var just_begun: Size? = none  // the last section, if only blank lines have followed its heading
+  var markdown: Size? = none    // that of the latest Markdown heading, if it's one of examples
+  var fence_bottom = 0          // the row after the latest pair of fences
   for row, line in lines {
     if is_blank(line) { continue }
 
-    heading_above = replace(edit last_heading, heading_on(row, line))
-    if last_heading is some(heading) {
-      found.headings.push(heading)
-      if page.indented_block(heading) is some(block) { found.blocks.push(block) }
+    above = just_begun.take()
+    if headings.get(row) is some(heading) {
+      just_begun = sections.size
+      sections.push(Section { heading, commands: page.indented_block(row) })
     }
 
     if row < fence_bottom { continue }
 
-    if markdown_title(line) is some(title) {
-      section = heading_of(row, title)
-      if section is some(heading) { found.headings.push(heading) }
+    if markdown_text(line) is some(text) {
+      markdown = none
+      if titles.markdown_heading(row, text) is some(heading) {
+        markdown = sections.size
+        sections.push(Section { heading })
+      }
     } else if passages.is_fence(line) {
       closing = closing_row(lines, row)
       fence_bottom = if closing is some(last) { last + 1 } else { lines.size }
-      if (heading_above else section) is some(heading) {
-        found.add_fenced(page, heading, row, closing)
-      }
+      if (above else markdown) is some(nearest) { sections[nearest].add_fenced(page, row, closing) }
     }
+  }
+
+  sections
+}
+
+fn Section.add_fenced(edit self, page: Page, opening: Int, closing: Int?) {
+  if closing is some(bottom) {
+    @commands.append(page.block(opening + 1, bottom))
+  } else if page.could_begin_block(opening + 1) {
+    @unclosed_fence = opening
+  }
+}
+
+fn headings_by_row(split: [Passage]) -> Map<Int, Heading> {
+  var found = Map<Int, Heading>()
+  for passage in split {
+    if passage is :heading(heading) { found[heading.row] = heading }
   }
 
   found
-}
-
-fn Found.add_fenced(edit self, page: Page, heading: Heading, opening: Int, closing: Int?) {
-  if closing is some(bottom) {
-    if page.block(heading, opening + 1, bottom) is some(block) { @blocks.push(block) }
-  } else if page.could_begin_block(opening + 1) {
-    problem = Problem {
-      at: Position { row: opening, column: 0 },
-      message: "this fence is never closed, so its examples aren't checked",
-    }
-
-    @unclosed_fence = UnclosedFence { heading, problem }
-  }
 }
 
 fn roles_of(lines: [Str], split: [Passage]) -> List<Role> {
@@ -84,46 +71,34 @@ fn roles_of(lines: [Str], split: [Passage]) -> List<Role> {
   for row in passages.drawing_names(split) { roles[row] = :reserved }
   for passage in split {
     match passage {
-      :name(row, _) => if heading_on(row, lines[row]) is not none { roles[row] = :reserved }
       :drawing(drawn) => for row in drawn.top..drawn.bottom() { roles[row] = :reserved }
-      :example(row, _, _) => roles[row] = :reserved
+      :example_line(line) => roles[line.row] = :reserved
+      :heading(heading) => roles[heading.row] = :reserved
       :table(top, bottom) => for row in top..bottom { roles[row] = :in_table }
-      :prose(_) => {}
+      :name(_, _) | :prose(_) => {}
     }
   }
 
   roles
 }
 
-fn heading_on(row: Int, line: Str) -> Heading? {
-  text = unicode.trim(line)
-  if text.ends_with(":") { heading_of(row, text) } else { none }
-}
-
-// Nothing follows a heading's colon, if it has one.
-fn heading_of(row: Int, text: Str) -> Heading? {
-  (lead, none | some("")) = passages.cut_at_spaced_colon(text) else return none
-
-  Heading { row, of: (try passages.title_of(lead)).of }
-}
-
 // What follows the `#`s and the space of a Markdown heading.
-fn markdown_title(line: Str) -> Str? {
+fn markdown_text(line: Str) -> Str? {
   if not line.starts_with("#") { return none }
 
   unicode.trim(try line.trim_start_chars("#").strip_prefix(" "))
 }
 
-fn Page.indented_block(self, heading: Heading) -> ExampleBlock? {
-  margin = grid.indent_of(@lines[heading.row])
-  var bottom = heading.row + 1
+fn Page.indented_block(self, heading_row: Int) -> List<Command> {
+  margin = grid.indent_of(@lines[heading_row])
+  var bottom = heading_row + 1
   while @lines.get(bottom) is some(line) and is_within(line, margin) {
     // Giving up at once keeps the time linear, however deeply headings are nested.
-    if @roles[bottom] is :reserved { return none }
+    if @roles[bottom] is :reserved { return [] }
     bottom += 1
   }
 
-  @block(heading, heading.row + 1, bottom)
+  @block(heading_row + 1, bottom)
 }
 
 fn is_within(line: Str, margin: Int) -> Bool {
@@ -151,14 +126,13 @@ fn Page.could_begin_block(self, top: Int) -> Bool {
   @roles[top + offset] is not :reserved
 }
 
-fn Page.block(self, heading: Heading, top: Int, bottom: Int) -> ExampleBlock? {
-  if @roles[top..bottom].has(:reserved) { return none }
+fn Page.block(self, top: Int, bottom: Int) -> List<Command> {
+  if @roles[top..bottom].has(:reserved) { return [] }
 
   var lines = List<Line>()
   for row in top..bottom {
     lines.push(Line { text: unicode.trim(@lines[row]), is_in_table: @roles[row] is :in_table })
   }
 
-  found = commands.split(top, lines)
-  if found.is_empty() { none } else { ExampleBlock { heading, commands: found } }
+  commands.split(top, lines)
 }

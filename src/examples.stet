@@ -1,10 +1,11 @@
-// Collects a manual's examples, and reports the headings that get none.
+// Collects a manual's examples, and reports the unclosed fences and the headings that give none.
 import unicode
 import ./commands { Command }
-import ./example_blocks { ExampleBlock, Heading }
+import ./example_blocks { Section }
 import ./grid { Position }
 import ./passages { Passage }
 import ./problem { Problem }
+import ./titles { ExampleLine, Heading }
 
 // One that's given on the command line has no row. One from a block has a `command`.
 pub data Example { row: Int?, diagram: Text?, text: Text, command: Command? = none }
@@ -23,23 +24,23 @@ pub fn Example.without_semicolon(self) -> Example? {
 // The row of a diagram's first drawing. There's no name if it has none of its own.
 pub data Beginning { row: Int, name: Text? }
 
-// The example lines and the commands of the blocks, in the manual's order.
-pub fn examples_in(
-  split: [Passage],
-  set_out: [ExampleBlock],
-  beginnings: [Beginning],
-) -> List<Example> {
+// The example lines, the commands and the empty examples, in the manual's order.
+pub fn collect(split: [Passage], sections: [Section], beginnings: [Beginning]) -> List<Example> {
   var examples = List<Example>()
-  heading_rows = Set.of(set_out.map(block => block.heading.row))
   for passage in split {
-    if passage is :example(row, of, text) and not heading_rows.has(row) {
+    if passage is :example_line(ExampleLine { row, of, text }) {
       examples.push(Example { row, diagram: of else diagram_above(row, beginnings), text })
     }
   }
 
-  for block in set_out {
-    for command in block.commands {
-      diagram = block.heading.of else diagram_above(command.row(), beginnings)
+  for section in sections {
+    Heading { row, of, form } = section.heading
+    if form is :singular and section.commands.is_empty() {
+      examples.push(Example { row, diagram: of else diagram_above(row, beginnings), text: "" })
+    }
+
+    for command in section.commands {
+      diagram = of else diagram_above(command.row(), beginnings)
       examples.push(Example { row: command.row(), diagram, text: command.joined(), command })
     }
   }
@@ -48,26 +49,33 @@ pub fn examples_in(
   examples
 }
 
-// Reports those of these headings that have no example before the next drawing. `Example:` is its
-// own example, and a drawing's name needs none.
-pub fn without_examples(
-  headings: [Heading],
+pub fn unclosed_fences(sections: [Section]) -> List<Problem> {
+  sections.filter_map(section => Problem {
+    at: Position { row: try section.unclosed_fence, column: 0 },
+    message: "this fence is never closed, so its examples aren't checked",
+  })
+}
+
+// A heading needs a command of its own, or else any example before the next drawing. It's excused
+// if its unclosed fence is reported instead, or if it's a drawing's name.
+pub fn headings_without_examples(
   split: [Passage],
+  sections: [Section],
   examples: [Example],
 ) -> List<Problem> {
   names = passages.drawing_names(split)
   example_rows = examples.map(example => example.row_in_manual())
   drawing_rows =
     split.filter_map(passage => if passage is :drawing(grid) { grid.top } else { none })
-  headings.filter_map(heading => {
-    end = first_from(heading.row, drawing_rows) else Int.max_value()
-    has_example = first_from(heading.row, example_rows) is some(row) and row < end
-    if has_example or names.has(heading.row) { return none }
+  sections.filter_map(section => {
+    row = section.heading.row
+    if not section.commands.is_empty() { return none }
+    if section.unclosed_fence is not none or names.has(row) { return none }
 
-    Problem {
-      at: Position { row: heading.row, column: 0 },
-      message: "this heading gets no examples",
-    }
+    end = first_from(row, drawing_rows) else Int.max_value()
+    if first_from(row, example_rows) is some(next) and next < end { return none }
+
+    Problem { at: Position { row, column: 0 }, message: "this heading gets no examples" }
   })
 }
 

@@ -8,6 +8,7 @@ import ./markers
 import ./passages { Passage }
 import ./problem { Problem }
 import ./route { Route }
+import ./titles { Heading }
 import ./walks { is_joined, is_well_formed }
 
 // A diagram that couldn't be read has an empty route. `stray_row` is the first line of prose, or
@@ -59,10 +60,10 @@ pub fn parse(text: Str) -> Manual {
   beginnings = manual.gather(split)
   manual.has_drawing = not beginnings.is_empty()
 
-  set_out = example_blocks.find(lines, split)
-  manual.examples = examples.examples_in(split, set_out.blocks, beginnings)
-  if set_out.unclosed_fence is some(fence) { manual.problems.push(fence.problem) }
-  manual.problems += examples.without_examples(set_out.idle_headings(), split, manual.examples)
+  sections = example_blocks.find(lines, split)
+  manual.examples = examples.collect(split, sections, beginnings)
+  manual.problems += examples.unclosed_fences(sections)
+  manual.problems += examples.headings_without_examples(split, sections, manual.examples)
 
   for name, edit diagram in manual.diagrams {
     diagram.route = route_through(name, diagram) catch problem {
@@ -85,11 +86,11 @@ fn Manual.gather(edit self, split: [Passage]) -> List<Beginning> {
   for passage in split {
     name_above = last_name.take()
     match passage {
-      :name(row, name) => {
+      :name(row, name) | :heading(Heading { row, form: :plural(name), .. }) => {
         last_name = name
         first_text_row = first_text_row else row
       }
-      :example(_, _, _) => {}
+      :example_line(_) | :heading(_) => {}
       :drawing(grid) => {
         text_above = first_text_row.take()
         if current is some(name) and is_continuation(grid) {

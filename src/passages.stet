@@ -1,14 +1,17 @@
-// Splits a manual into passages: names, drawings, example lines and the prose around them.
+// Splits a manual into passages: names, drawings, example lines, headings and the prose around
+// them. A Markdown heading is no passage of its own, since it doesn't end a paragraph.
 import unicode
 import ./grid { Grid }
 import ./markers
 import ./tables
+import ./titles { ExampleLine, Heading }
 import ./words
 
 pub type Passage =
   | name(row: Int, name: Text)  // copy:
   | drawing(Grid)
-  | example(row: Int, of: Text?, text: Text)  // example: COPY a, or example of copy: COPY a
+  | example_line(ExampleLine)  // example: COPY a
+  | heading(Heading)           // Examples:
   | table(top: Int, bottom: Int)
   | prose(row: Int)
 
@@ -36,18 +39,28 @@ pub fn split(lines: [Str]) -> List<Passage> {
   found
 }
 
+// Returns none unless the passage could name a drawing.
+fn Passage.row_of_name(self) -> Int? {
+  match self {
+    :name(row, _) | :heading(Heading { row, form: :plural(_), .. }) => row
+    :drawing(_) | :example_line(_) | :heading(_) | :table(_, _) | :prose(_) => none
+  }
+}
+
 // The rows of the names that have a drawing under them.
 pub fn drawing_names(passages: [Passage]) -> Set<Int> {
   var rows = Set<Int>()
   for index, passage in passages {
-    if passage is :name(row, _) and passages.get(index + 1) is some(:drawing(_)) { rows.add(row) }
+    if passage.row_of_name() is some(row) and passages.get(index + 1) is some(:drawing(_)) {
+      rows.add(row)
+    }
   }
 
   rows
 }
 
 // Blank lines and fences make no passage, so they don't part a name from its paragraph.
-fn ends_with_name(passages: [Passage]) -> Bool { passages.last() is some(:name(_, _)) }
+fn ends_with_name(passages: [Passage]) -> Bool { passages.last()?.row_of_name() is not none }
 
 // The row after the paragraph that begins at `top`, if that paragraph is a table.
 fn bottom_of_table(lines: [Str], top: Int, is_under_name: Bool) -> Int? {
@@ -67,7 +80,10 @@ pub fn is_fence(line: Str) -> Bool {
 
 fn one_liner_on(row: Int, line: Str, is_under_name: Bool) -> Passage? {
   text = unicode.trim(line)
-  example_on(row, text) else name_on(row, text, is_under_name)
+  if titles.heading_on(row, text) is some(heading) { return :heading(heading) }
+  if titles.example_on(row, text) is some(example) { return :example_line(example) }
+
+  name_on(row, text, is_under_name)
 }
 
 fn paragraph(top: Int, lines: [Str], is_under_name: Bool) -> Passage {
@@ -89,43 +105,4 @@ fn name_on(row: Int, line: Str, is_under_name: Bool) -> Passage? {
 fn is_track_or_branch(line: Str) -> Bool {
   markers.start_of(Grid(0, [line]), 0)?.carries_on == false
     or ["│", "└─", "| ", "`-- "].any(branch => line.starts_with(branch))
-}
-
-// If no spaced colon ends a title, the first colon may, as in `example:COPY a`.
-fn example_on(row: Int, line: Str) -> Passage? {
-  example_of(row, cut_at_spaced_colon(line)) else example_of(row, line.cut(':'))
-}
-
-fn example_of(row: Int, parts: (Str, Str?)) -> Passage? {
-  (lead, some(text)) = parts else return none
-  title = try title_of(lead)
-  if title.is_plural { none } else { :example(row, title.of, unicode.trim(text)) }
-}
-
-// Cuts at the first colon that has white space or the line's end after it. An earlier one may be
-// part of a name, as in `db:migrate`.
-pub fn cut_at_spaced_colon(line: Str) -> (Str, Str?) {
-  for at, byte in line.bytes {
-    if byte != ':' { continue }
-
-    rest = line[at + 1..]
-    if rest.chars.first()?.is_space() != false { return (line[..at], rest) }
-  }
-
-  (line, none)
-}
-
-// The words that lead in to examples. They may have a number, as in "Example 2.1 of copy".
-pub data Title { is_plural: Bool, of: Text? }
-
-pub fn title_of(lead: Str) -> Title? {
-  spaced = unicode.words(lead).join(" ")
-  lowered = spaced.lower_ascii()
-  (title, lowered_name) = lowered.cut_text(" of ")
-  ending = try title.strip_prefix("example")
-  number = ending.trim_prefix("s")
-  if not number.chars.all(char => char is '0'..='9' | '.' | '-' | ' ') { return none }
-
-  name = lowered_name.map(tail => words.diagram_name(spaced.last_bytes(tail.size)))
-  Title { is_plural: ending.starts_with("s"), of: name }
 }

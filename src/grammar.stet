@@ -1,8 +1,8 @@
 // Turns a route into grammar rules, by state elimination. The route becomes a graph with an
 // expression on each edge, whose vertices are removed until only the start and the end are left.
 import graph
-import ./drawing { Label }
 import ./expression { Expression, empty }
+import ./labels { Label }
 import ./route { Route, Stretch }
 
 // A longer part gets a rule of its own when it has to be written twice. Otherwise nested loops or

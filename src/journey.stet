@@ -3,8 +3,8 @@ part journey_lemmas
 
 import ./chart { Chart, State, Visit }
 import ./derivation { follows, is_accepting, is_explored, is_just_past, is_sound }
-import ./drawing { Label }
 import ./grid { Position }
+import ./labels { Label }
 import ./manual { Diagram }
 import ./network { Action, Network, Node }
 import ./paths { Length, allows, passes, reaches }

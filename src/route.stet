@@ -2,10 +2,11 @@
 part route_lemmas
 
 import graph
-import ./drawing { Drawing, Label }
+import ./drawing { Drawing }
 import ./flow
 import ./grid { Position }
 import ./joining
+import ./labels { Label }
 import ./pieces { Pieces, Pose, can_move, is_lawful, moves }
 import ./problem { Problem }
 import ./walks {

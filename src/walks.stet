@@ -1,6 +1,6 @@
 // What it means for a route to have just the paths of a drawing. Only proofs use this.
 // A walk is a path that's spelled out a cell at a time.
-import ./drawing { Label }
+import ./labels { Label }
 import ./pieces { Pieces, Pose, can_move, is_lawful }
 import ./route { Route, Stretch }
 

@@ -41,6 +41,15 @@ test "=< is reported at its <, even in a word that's half a box" {
   expect on_track("k==<[>", "-").problems.map(problem => problem.at.column) == [6]
 }
 
+test "=< is reported at its <, even if the word that it begins has an unclosed quote" {
+  expect on_track(`k=<a"b`, "-").problems.map(problem => problem.at.column) == [5]
+}
+
+test "a box may hold an operator, but not an arrow" {
+  expect rule_for("[a>=b]", "-") == "a\\>=b"
+  expect rule_for("[a>b]", "-") is none
+}
+
 const operators: List<Text> = [
   "<=", "<=", "<=", ">=", "=>", ">>", ">>=", "==", "!=", "<>", "=", ",",
 ]

@@ -70,10 +70,8 @@ fn Drawing.lay(edit self, glyph: Glyph, from: Position, width: Int) -> Int {
 // One space beside a word or a placeholder doesn't break the track.
 fn is_padding(grid: Grid, style: Style, blank: Position) -> Bool {
   sides = [Heading.west, Heading.east]
-  sides.all(side => grid.beside(blank, side) != ' ') and sides.any(side => {
-    labels.is_text(grid, style, blank.step(side))
-      or labels.touches_placeholder(grid, style, blank, side)
-  })
+  sides.all(side => grid.beside(blank, side) != ' ')
+    and sides.any(side => labels.is_text(grid, style, blank.step(side)))
 }
 
 // A box may have a top and a bottom, which aren't track.

@@ -44,10 +44,11 @@ pub table drawn_glyph(char: Char) -> Glyph? {
   else              => none
 }
 
-// Returns none for a blank, and for a character of a word.
+// Returns none for a blank, and for a character of a word. It does so for `<` and `>` too, which
+// are left to `angle_brackets`.
 pub fn glyph_at(grid: Grid, style: Style, at: Position) -> Glyph? {
   if drawn_glyph(grid.char(at)) is some(glyph) { return glyph }
-  if ascii_arrow(grid, at) is some(heading) { return :arrow(heading) }
+  if upright_arrow(grid, at) is some(heading) { return :arrow(heading) }
   if style is :box_drawing { return none }
 
   match grid.char(at) {
@@ -60,22 +61,12 @@ pub fn glyph_at(grid: Grid, style: Style, at: Position) -> Glyph? {
   }
 }
 
-fn ascii_arrow(grid: Grid, at: Position) -> Heading? {
+fn upright_arrow(grid: Grid, at: Position) -> Heading? {
   sides = [grid.beside(at, :west), grid.beside(at, :east)]
   stands_alone = sides.all(char => char is ' ' | '|' | '│')
   match grid.char(at) {
     'v' | 'V' if stands_alone and may_reach(grid.beside(at, :north), :south) => :south
     '^' if stands_alone and may_reach(grid.beside(at, :south), :north) => :north
-    else => level_arrow(grid.char(at), sides)
-  }
-}
-
-// A `<` or `>` is an arrow, unless it makes an operator with one of these neighbors.
-pub fn level_arrow(char: Char, neighbors: [Char]) -> Heading? {
-  is_operator = neighbors.any(other => other is '<' | '=' | '>')
-  match char {
-    '>' if not is_operator => :east
-    '<' if not is_operator => :west
     else => none
   }
 }
@@ -109,7 +100,7 @@ fn meets_level(grid: Grid, at: Position) -> Bool {
 
 fn meets_upright(grid: Grid, at: Position, toward: Heading) -> Bool {
   next = at.step(toward)
-  may_reach(grid.char(next), toward.opposite()) or ascii_arrow(grid, next) is some(:north | :south)
+  may_reach(grid.char(next), toward.opposite()) or upright_arrow(grid, next) is not none
 }
 
 // As in `table-name`.
@@ -119,4 +110,32 @@ fn is_hyphen(grid: Grid, at: Position) -> Bool {
 
 pub fn is_name_char(char: Char) -> Bool {
   unicode.is_letter(char) or char.is_digit() or char == '_'
+}
+
+// The width of the name that opens at this cell, with the brackets or bars around it. A name needs
+// a letter, a digit or `_`, and holds no glyph and nothing that opens another label.
+pub fn enclosed_name_width(grid: Grid, style: Style, opening: Position) -> Int? {
+  closer = try closer_of(grid.char(opening))
+  for column in opening.column + 1..grid.row(opening.row).size {
+    at = Position { row: opening.row, column }
+    char = grid.char(at)
+    if char == closer {
+      name = grid.cells(opening.right(1), column - opening.column - 1)
+      is_name = name.any(cell => cell.text.chars.any(part => is_name_char(part)))
+      return if is_name { name.size + 2 } else { none }
+    }
+
+    if char == '"' or closer_of(char) is not none or glyph_at(grid, style, at) is not none { break }
+  }
+
+  none
+}
+
+table closer_of(opener: Char) -> Char? {
+  '<'  => '>'
+  '['  => ']'
+  '|'  => '|'
+  '│'  => '│'
+  '┤'  => '├'
+  else => none
 }

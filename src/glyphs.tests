@@ -1,3 +1,5 @@
+import ./labels
+
 // Shows each cell of track as #.
 fn track_in(style: Style, picture: [Str]) -> List<Text> {
   grid = Grid(0, picture)
@@ -5,7 +7,7 @@ fn track_in(style: Style, picture: [Str]) -> List<Text> {
     List
       .filled_by(grid.row(row).size, column => {
         at = Position { row, column }
-        if glyph_at(grid, style, at) is none { grid.text(at, 1) } else { "#" }
+        if labels.track_at(grid, style, at) is none { grid.text(at, 1) } else { "#" }
       })
       .join("")
   })

@@ -103,8 +103,12 @@ pub fn Grid.row(self, row: Int) -> [Cell] { @rows[row - @top] }
 
 pub fn Grid.bottom(self) -> Int { @top + @rows.size }
 
+pub fn Grid.cells(self, from: Position, width: Int) -> [Cell] {
+  @row(from.row)[from.column..from.column + width]
+}
+
 pub fn Grid.text(self, from: Position, width: Int) -> Text {
   var text = ""
-  for cell in @row(from.row)[from.column..from.column + width] { text.add(cell.text) }
+  for cell in @cells(from, width) { text.add(cell.text) }
   text
 }

@@ -1,4 +1,5 @@
 // Reads the labels that stand on a track: words, quoted text, placeholders and boxes.
+import ./angle_brackets
 import ./glyphs { Glyph, Style, glyph_at }
 import ./grid { Grid, Heading, Position, width_of }
 import ./problem { Problem }
@@ -29,7 +30,12 @@ fn bare_word(grid: Grid, style: Style, at: Position) -> Label? {
     while continues_word(grid, style, at.right(width)) { width += 1 }
   }
 
-  for offset in 1..=width { check_after_equals(grid, style, at.right(offset)) }
+  // The `<` of `=<` may begin the next word, since `=` is often a word by itself. It's checked with
+  // its `=`, so that it's reported ahead of any other fault there, such as an unclosed quote.
+  for offset in 0..width {
+    cell = at.right(offset)
+    if grid.char(cell) == '=' { refuse_faulty_placeholder(grid, style, cell.step(:east)) }
+  }
 
   // A heavy, double or dashed line is hardly meant as a word.
   text = grid.text(at, width)
@@ -44,10 +50,8 @@ fn bare_word(grid: Grid, style: Style, at: Position) -> Label? {
   Label { symbol: :literal(text), at, width }
 }
 
-// After `=` a `<` is no arrow, so a faulty placeholder such as `<on|off>` would be taken for words.
-fn check_after_equals(grid: Grid, style: Style, at: Position) {
-  is_after_equals = grid.char(at) == '<' and grid.beside(at, :west) == '='
-  if is_after_equals and not begins_placeholder(grid, style, at) {
+fn refuse_faulty_placeholder(grid: Grid, style: Style, at: Position) {
+  if angle_brackets.meaning_at(grid, style, at) is some(:faulty_placeholder) {
     fail Problem {
       at,
       message: "this < opens no placeholder. "
@@ -90,46 +94,34 @@ fn continues_word(grid: Grid, style: Style, at: Position) -> Bool {
 
 // Quoted text, a placeholder or a box.
 fn enclosed_label(grid: Grid, style: Style, at: Position) -> Label? {
-  closer = try closer_of(grid.char(at))
-  var width = 2
-  while grid.char(at.right(width - 1)) != closer {
-    inner = at.right(width - 1)
-    is_past_end = inner.column >= grid.row(at.row).size
-    if closer == '"' {
-      if is_past_end { fail Problem { at, message: "this quote is never closed" } }
-    } else if is_past_end
-        or closer_of(grid.char(inner)) is not none
-        or glyph_at(grid, style, inner) is not none {
-      return none
-    }
-
-    width += 1
+  match grid.char(at) {
+    '"' => quoted_label(grid, at)
+    '<' => placeholder_label(grid, style, at)
+    else => box_label(grid, style, at)
   }
-
-  if closer == '"' { return quoted_label(grid, at, width) }
-
-  text = grid.text(at.right(1), width - 2)
-  if not text.chars.any(char => glyphs.is_name_char(char)) { return none }
-
-  // `<=` and a later `=>`, `>=` or `>>` are two operators.
-  if closer == '>' and grid.beside(at, :east) == '=' {
-    last = at.right(width - 1)
-    if grid.beside(last, :west) == '=' or grid.beside(last, :east) is '=' | '>' { return none }
-  }
-
-  // If the `<` could be part of an operator, this is what's left of a box, as in `<= [max] >=`.
-  if closer == '>' and text.has(']') and glyph_at(grid, style, at) is none { return none }
-
-  symbol: Symbol = if closer == '>' {
-    :placeholder(text)
-  } else {
-    :reference(words.diagram_name(text))
-  }
-
-  Label { symbol, at, width }
 }
 
-fn quoted_label(grid: Grid, at: Position, width: Int) -> Label {
+fn placeholder_label(grid: Grid, style: Style, at: Position) -> Label? {
+  width = try angle_brackets.placeholder_width(grid, style, at)
+  Label { symbol: :placeholder(grid.text(at.right(1), width - 2)), at, width }
+}
+
+fn box_label(grid: Grid, style: Style, at: Position) -> Label? {
+  width = try glyphs.enclosed_name_width(grid, style, at)
+
+  // An arrow is track, so `[a>b]` is no box.
+  for offset in 1..width - 1 {
+    if angle_brackets.meaning_at(grid, style, at.right(offset)) is some(:arrow(_)) { return none }
+  }
+
+  Label { symbol: :reference(words.diagram_name(grid.text(at.right(1), width - 2))), at, width }
+}
+
+fn quoted_label(grid: Grid, at: Position) -> Label {
+  text_width = grid.row(at.row)[at.column + 1..].find_where(cell => cell.char == '"')
+    else fail Problem { at, message: "this quote is never closed" }
+  width = text_width + 2
+
   // The opening quote's cell also holds any start of the text that takes no column.
   symbol = words.in_quotes(grid.text(at, width - 1)[1..])
   var word_starts = List<Position>(), next = at.right(1)
@@ -143,38 +135,10 @@ fn quoted_label(grid: Grid, at: Position, width: Int) -> Label {
   Label { symbol, at, width, is_quoted: true, word_starts }
 }
 
-table closer_of(opener: Char) -> Char? {
-  '"'  => '"'
-  '<'  => '>'
-  '['  => ']'
-  '|'  => '|'
-  '│'  => '│'
-  '┤'  => '├'
-  else => none
-}
-
-// A placeholder's bracket makes no operator, so the first `>` of `-><file>` is an arrow too.
+// Returns none for a blank, and for a character of a word or a placeholder.
 pub fn track_at(grid: Grid, style: Style, at: Position) -> Glyph? {
-  if grid.char(at) is not '<' | '>' { return glyph_at(grid, style, at) }
-
-  free_sides =
-    [Heading.west, Heading.east].filter(side => not touches_placeholder(grid, style, at, side))
-  :arrow(try glyphs.level_arrow(grid.char(at), free_sides.map(side => grid.beside(at, side))))
-}
-
-// Whether a placeholder begins or ends in the next cell on this side, which is east or west.
-pub fn touches_placeholder(grid: Grid, style: Style, at: Position, side: Heading) -> Bool {
-  next = at.step(side)
-  if side is :east { return begins_placeholder(grid, style, next) }
-  if grid.char(next) != '>' { return false }
-
-  column = grid.row(at.row)[..next.column].find_last_where(cell => cell.char is '<' | '>')
-    else return false
-  begins_placeholder(grid, style, Position { row: at.row, column })
-}
-
-fn begins_placeholder(grid: Grid, style: Style, at: Position) -> Bool {
-  grid.char(at) == '<' and enclosed_label(grid, style, at) is not none
+  meaning = angle_brackets.meaning_at(grid, style, at) else return glyph_at(grid, style, at)
+  if meaning is :arrow(heading) { :arrow(heading) } else { none }
 }
 
 pub fn is_text(grid: Grid, style: Style, at: Position) -> Bool {

@@ -23,7 +23,7 @@ pub type Diagram {
 pub fn Diagram.is_broken(self) -> Bool { @route.is_empty() }
 
 // The quoted text on the diagrams' tracks, such as "'", that would leave a string open in an
-// example.
+// example. An example's second reading needs them.
 pub fn unclosed_texts(diagrams: Map<Text, Diagram>) -> Set<Text> {
   var found = Set<Text>()
   for _, diagram in diagrams {

@@ -6,7 +6,7 @@ import ./highlight
 import ./journey { Railway, Stop }
 import ./manual { Diagram }
 import ./paths { allows }
-import ./words { Word }
+import ./words { Reading, Word }
 
 pub table Verdict | text: Str {
   accepted        | "accepted"
@@ -24,16 +24,15 @@ pub fn rules(diagrams: Map<Text, Diagram>) -> Text {
   text
 }
 
-// An example is read for its strings, unless it's accepted when the tracks' unclosed texts open
-// none.
+// An example gets the verdict of its first reading, unless it has a second that's accepted.
 spec fn is_verdict_on(verdict: Verdict, diagrams: Map<Text, Diagram>, example: Example) -> Bool {
-  track_texts = manual.unclosed_texts(diagrams)
+  unclosed_texts = manual.unclosed_texts(diagrams)
   if example.text.has('\'')
-      and not track_texts.is_empty()
-      and is_verdict_on_reading(:accepted, diagrams, example, track_texts) {
+      and not unclosed_texts.is_empty()
+      and is_verdict_on_reading(:accepted, diagrams, example, :second(unclosed_texts)) {
     verdict == :accepted
   } else {
-    is_verdict_on_reading(verdict, diagrams, example, Set())
+    is_verdict_on_reading(verdict, diagrams, example, :first)
   }
 }
 
@@ -43,13 +42,13 @@ spec fn is_verdict_on_reading(
   verdict: Verdict,
   diagrams: Map<Text, Diagram>,
   example: Example,
-  track_texts: Set<Text>,
+  reading: Reading,
 ) -> Bool {
   if example.is_finished()
       and example.diagram is some(name)
       and diagrams.get(name) is some(diagram)
       and not diagram.is_broken()
-      and words.split(example.text, track_texts) returns given {
+      and words.split(example.text, reading) returns given {
     verdict == if allows(diagrams, diagram.route, given) { :accepted } else { :rejected }
   } else {
     verdict == :unchecked
@@ -93,28 +92,28 @@ fn check_as_written(
   proved require identical(railway.diagrams, diagrams)
   claim is_verdict_on(result.0, diagrams, example)
 
-  with_strings = check_reading(diagrams, railway, example, Set(), has_color)
-  may_differ = example.text.has('\'') and not railway.unclosed_texts.is_empty()
-  if with_strings.0 is :accepted or not may_differ { return with_strings }
+  first = check_reading(diagrams, railway, example, :first, has_color)
+  has_second = example.text.has('\'') and not railway.unclosed_texts.is_empty()
+  if first.0 is :accepted or not has_second { return first }
 
   // Quoted text on a track accepts the same text written bare, even if that would open a string.
-  as_on_track = check_reading(diagrams, railway, example, railway.unclosed_texts, has_color)
-  if as_on_track.0 is :accepted { as_on_track } else { with_strings }
+  second = check_reading(diagrams, railway, example, :second(railway.unclosed_texts), has_color)
+  if second.0 is :accepted { second } else { first }
 }
 
 fn check_reading(
   diagrams: Map<Text, Diagram>,
   railway: Railway,
   example: Example,
-  track_texts: Set<Text>,
+  reading: Reading,
   has_color: Bool,
 ) -> (Verdict, Text) {
   proved require identical(railway.diagrams, diagrams)
-  claim is_verdict_on_reading(result.0, diagrams, example, track_texts)
+  claim is_verdict_on_reading(result.0, diagrams, example, reading)
 
   if not example.is_finished() { return unchecked(example, "it's never finished") }
   name = example.diagram else return unchecked(example, "it has no diagram")
-  given = words.split(example.text, track_texts) catch _ {
+  given = words.split(example.text, reading) catch _ {
     return unchecked(example, "a quote is never closed")
   }
 

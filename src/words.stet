@@ -25,8 +25,14 @@ pub type Symbol =
 pub fn in_quotes(text: Str) -> Symbol {
   if text.chars.any(char => char.is_space()) { return :literal(text) }
 
-  track_texts = if is_unclosed(text) { Set.of([Text(text)]) } else { Set<Text>() }
-  found = split(text, track_texts) catch _ { panic("a double quote would have ended the text") }
+  // Text that leaves a string open is split as it is in a second reading.
+  found = split(text) catch _ {
+    unclosed_texts = Set.of([Text(text)])
+    split(text, :second(unclosed_texts)) catch _ {
+      panic("a double quote would have ended the text")
+    }
+  }
+
   if found.size > 1 { :phrase(found.map(word => word.text)) } else { :literal(text) }
 }
 
@@ -131,28 +137,29 @@ spec fn keeps_strings_whole(chars: [Char], found: [Word]) -> Bool {
     }
 }
 
-// Splits an example at spaces and punctuation, except between double quotes or in a string. Any of
-// the `track_texts` that stands between spaces holds no string, and only a track's own words take
-// it.
-pub fn split(example: Str, track_texts: Set<Text> = Set()) -> List<Word> {
+// In an example's first reading, a single quote at the start of a word opens a string. Its second
+// reading knows the quoted text on the tracks that would leave one open, such as "'". Where such
+// text stands between spaces it holds no string, and only a track's own words take it.
+pub type Reading = first | second(unclosed_texts: read Set<Text>)
+
+// Splits an example at spaces and punctuation, except between double quotes or in a string.
+pub fn split(example: Str, reading: Reading = :first) -> List<Word> {
   // No word begins inside another's string, and a placeholder can take a word that has one.
-  claim if succeeds and track_texts.is_empty() { keeps_strings_whole(example.char_list(), result) }
+  claim if succeeds and reading is :first { keeps_strings_whole(example.char_list(), result) }
 
   var found = List<Word>(), current: Word? = none, quoting = Quoting.bare
-  var track_text_end = 0
+  var unclosed_text_end = 0
   chars = example.char_list()
   for at, char in chars {
-    invariant if track_texts.is_empty() {
-      track_text_end == 0 and keeps_strings_whole(chars, found)
-    }
+    invariant if reading is :first { unclosed_text_end == 0 and keeps_strings_whole(chars, found) }
 
-    invariant if track_texts.is_empty() and found.last() is some(last) {
+    invariant if reading is :first and found.last() is some(last) {
       next = current?.start else at
       last.start < next and not is_in_string(chars, last.start, next)
     }
 
     invariant if current is none { quoting is :bare }
-    invariant if track_texts.is_empty() and current is some(word) {
+    invariant if reading is :first and current is some(word) {
       0 <= word.start < at
         and not word.needs_literal
         and if is_in_string(chars, word.start, at - 1) {
@@ -161,12 +168,12 @@ pub fn split(example: Str, track_texts: Set<Text> = Set()) -> List<Word> {
     }
 
     before = chars.get(at - 1) else ' '
-    if not track_texts.is_empty() and not quoting.is_open and before.is_space() {
+    if reading is :second(unclosed_texts) and not quoting.is_open and before.is_space() {
       text = up_to_space(chars[at..])
-      if track_texts.has(text) { track_text_end = at + text.char_count() }
+      if unclosed_texts.has(text) { unclosed_text_end = at + text.char_count() }
     }
 
-    is_track_text = at < track_text_end
+    is_unclosed_text = at < unclosed_text_end
     stands_alone = is_punctuation(before, char, chars.get(at + 1) else ' ')
     if not quoting.is_open and (char.is_space() or stands_alone) {
       if current.take() is some(word) { found.push(word) }
@@ -176,8 +183,8 @@ pub fn split(example: Str, track_texts: Set<Text> = Set()) -> List<Word> {
 
       quoting = :bare
     } else {
-      quoting = after(quoting, char, may_open_string: current is none and not is_track_text)
-      var word = current.take() else Word { text: "", needs_literal: is_track_text, start: at }
+      quoting = after(quoting, char, may_open_string: current is none and not is_unclosed_text)
+      var word = current.take() else Word { text: "", needs_literal: is_unclosed_text, start: at }
       if char != '"' or quoting is :in_string { word.text.push_char(char) }
       current = word
     }

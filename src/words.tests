@@ -31,7 +31,8 @@ test "a string has to be closed" {
 }
 
 test "a track's text opens no string between spaces, and no placeholder takes it" {
-  found = split("'a,b 'c 'a,b d' ('a,b '", Set.of(["'a,b"]))
+  unclosed_texts: Set<Text> = Set.of(["'a,b"])
+  found = split("'a,b 'c 'a,b d' ('a,b '", :second(unclosed_texts))
   expect found.map(word => word.text) == ["'a", ",", "b", "'c 'a", ",", "b", "d'", "(", "'a,b '"]
   expect found[..4].map(word => Symbol.placeholder("x").matches([word]))
     == [false, false, false, true]

@@ -1,5 +1,5 @@
 // Writes manuals with slips in them, and checks that no drawing is passed over in silence.
-import ./journey { Railway }
+import ./helpers { verdicts_in }
 import ./manual { Manual }
 import ./report
 
@@ -151,8 +151,7 @@ test "a slip in any drawing of a long diagram is reported, and nothing is read f
       parsed = parse(lines + closing)
       expect not parsed.problems.is_empty()
       expect not report.rules(parsed.diagrams).contains("\"A\"")
-      expect parsed.examples is [example]
-        and report.check(parsed.diagrams, Railway(parsed.diagrams), example, false).0 == :unchecked
+      expect verdicts_in(parsed) is [:unchecked]
     }
   }
 }

@@ -1,6 +1,7 @@
 // Draws tangles of track at random, and compares the whole program with a model of what was drawn.
 import ./expression { Expression }
 import ./grammar { Rule }
+import ./helpers { check_all }
 import ./journey { Railway }
 import ./manual
 import ./report
@@ -169,8 +170,6 @@ test "a smudged drawing is read or reported, with no crash or hang" (
     chars[Int(at) % chars.size] = smudges[Int(smudge) % smudges.size]
     parsed = manual.parse(chars.map(char => "{char}").join("") + "example: a b\nexample:")
     _ = report.rules(parsed.diagrams)
-    for example in parsed.examples {
-      _ = report.check(parsed.diagrams, Railway(parsed.diagrams), example, has_color: true)
-    }
+    _ = check_all(parsed, parsed.examples, has_color: true)
   }
 }

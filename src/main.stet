@@ -6,10 +6,11 @@ import cli
 import io
 import printf
 import terminal
+import ./checking { Verdict }
 import ./examples { Example }
 import ./journey { Railway }
 import ./manual { Manual }
-import ./report { Verdict }
+import ./report
 import ./words
 
 // Prints the grammar of a manual's railroad diagrams, and traces its examples through them.
@@ -65,9 +66,9 @@ fn print_report(parsed: Manual, options: Options) -> List<Verdict> {
   io.with_stdout(add => {
     add(report.rules(parsed.diagrams))
     for example in chosen_examples(parsed, options) {
-      (verdict, paragraph) = report.check(parsed.diagrams, railway, example, has_color)
-      verdicts.push(verdict)
-      add(paragraph)
+      outcome = checking.check_with_or_without_semicolon(parsed.diagrams, railway, example)
+      verdicts.push(outcome.verdict())
+      add(report.paragraph(parsed.diagrams, example, outcome, has_color))
     }
 
     add(report.summary(verdicts))

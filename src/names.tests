@@ -1,7 +1,7 @@
 // Names a diagram in every way that a manual can, and checks that its spelling changes no verdict.
-import ./journey { Railway }
+import ./checking { Verdict }
+import ./helpers { verdicts_in }
 import ./manual
-import ./report { Verdict }
 
 // Each of these gives the command `_` to the diagram NAME, or to one that has its box.
 const namings: List<Text> = [
@@ -29,9 +29,7 @@ fn verdicts(name: Str, cut_short: Str, command: Str) -> List<Verdict> {
   examples = namings.map(naming => naming.replace("_", command).replace("NAME", name))
   parsed = manual.parse("{diagrams}\n\n{examples.join("\n")}")
   expect parsed.problems.is_empty()
-
-  railway = Railway(parsed.diagrams)
-  parsed.examples.map(example => report.check(parsed.diagrams, railway, example, false).0)
+  verdicts_in(parsed)
 }
 
 fn expect_verdicts(name: Str, cut_short: Str) {

@@ -1,8 +1,7 @@
 // Quotes random text on every kind of track, and writes the same text bare in an example.
 import random
 import unicode
-import ./examples { Example }
-import ./journey { Railway }
+import ./helpers { check_in_x }
 import ./manual
 import ./report
 import ./sketches { pick }
@@ -24,24 +23,17 @@ table Track | around: Str | rule: Str {
   back      | "GO"        | `"GO" (_ "GO")*`
 }
 
-// The quoted text is on the last row, and begins in the column `text_column`.
-fn Track.picture(self, text: Str, is_ascii: Bool) -> Text {
+// The diagram x. The quoted text is on the last row, and begins in the column `text_column`.
+fn Track.diagram(self, text: Str, is_ascii: Bool) -> Text {
   (line, fork, left, right) = if is_ascii { ("-", "+", "'", "'") } else { ("─", "┬", "╰", "╯") }
-  if self is :main { return ">>{line.repeat(3)}\"{text}\"{line}><" }
+  if self is :main { return "x:\n>>{line.repeat(3)}\"{text}\"{line}><" }
 
   arrow = if self is :back { "<" } else { line }
-  ">>{line}{fork}{line}GO{line.repeat(unicode.display_width(text) + 3)}{fork}{line}><\n"
+  "x:\n>>{line}{fork}{line}GO{line.repeat(unicode.display_width(text) + 3)}{fork}{line}><\n"
     + "   {left}{line}\"{text}\"{line}{arrow}{line}{right}"
 }
 
 const text_column = 6
-
-fn paragraph(picture: Str, example: Str) -> Text {
-  parsed = manual.parse("x:\n{picture}")
-  expect parsed.problems.is_empty()
-  given = Example { row: none, diagram: "x", text: example }
-  report.check(parsed.diagrams, Railway(parsed.diagrams), given, has_color: false).1
-}
 
 // If a string in the text is never closed, its single quotes are like any other character.
 fn words_of(text: Str) -> List<Text> {
@@ -53,10 +45,10 @@ fn words_of(text: Str) -> List<Text> {
 fn expect_accepted(text: Str, is_ascii: Bool) {
   spelled = words_of(text).map(word => "\"{word}\"").join(" ")
   for track in Track.all {
-    picture = track.picture(text, is_ascii)
-    shown = paragraph(picture, "{track.around} {text} {track.around}")
+    diagram = track.diagram(text, is_ascii)
+    shown = check_in_x(diagram, "{track.around} {text} {track.around}").paragraph
     expect shown.starts_with("\naccepted") and shown.contains("\"{text}\"")
-    expect report.rules(manual.parse("x:\n{picture}").diagrams)
+    expect report.rules(manual.parse(diagram).diagrams)
       == "x ::= {track.rule.replace("_", spelled)}\n"
   }
 }
@@ -79,7 +71,7 @@ test "an example that leaves quoted text is stopped at the word that it lacks" (
   written = texts.map(word => if word.starts_with("'") { "\"{word}\"" } else { word })
   for index, lacking in texts {
     example = "{track.around} {written[..index].join(" ")} {if runs_out { "" } else { "other" }}"
-    shown = paragraph(track.picture(text, is_ascii), example)
+    shown = check_in_x(track.diagram(text, is_ascii), example).paragraph
     lines = shown.lines()
 
     // An example needn't go round the loop at all.
@@ -111,10 +103,11 @@ fn verdict_if_bare(text: Str) -> Str {
 test "quoted text with a space in it is one word" (seed: u32, track: Track, is_ascii: Bool) {
   scrap = random_text(seed)
   for text in ["{scrap} {scrap}", " {scrap}", "{scrap} ", "{scrap}\u{a0}{scrap}"] {
-    picture = track.picture(text, is_ascii)
-    expect paragraph(picture, "{track.around} \"{text}\" {track.around}").starts_with("\naccepted")
-    expect paragraph(picture, "{track.around} {text} {track.around}")
-      .starts_with("\n{verdict_if_bare(text)}")
+    diagram = track.diagram(text, is_ascii)
+    quoted = check_in_x(diagram, "{track.around} \"{text}\" {track.around}")
+    bare = check_in_x(diagram, "{track.around} {text} {track.around}")
+    expect quoted.paragraph.starts_with("\naccepted")
+    expect bare.paragraph.starts_with("\n{verdict_if_bare(text)}")
   }
 }
 

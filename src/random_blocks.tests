@@ -1,7 +1,7 @@
 // Writes random manuals a line at a time, and compares their examples with a slow model's. The
 // model goes by each line's kind, and so shares no test of text with the program.
 import random
-import ./journey { Railway }
+import ./helpers { check_all }
 import ./manual
 import ./report
 
@@ -303,15 +303,15 @@ test "a finished command is reported as its printed text is on an example line" 
   var rng = random.new(seed)
   for _ in 0..10 {
     parsed = manual.parse(written(random_lines(edit rng)))
-    railway = Railway(parsed.diagrams)
-    for example in parsed.examples {
+    checked = check_all(parsed, parsed.examples, has_color: true)
+    for index, example in parsed.examples {
       if example.command is none or not example.is_finished() { continue }
 
       name = example.diagram else continue
-      (_, paragraph) = report.check(parsed.diagrams, railway, example, has_color: true)
+      paragraph = checked[index].paragraph
       printed = paragraph.lines()[1].cut(':').1 else panic("a title has a colon")
       retyped = manual.parse("example of {name}:{printed}").examples[0]
-      (_, expected) = report.check(parsed.diagrams, railway, retyped, has_color: true)
+      expected = check_all(parsed, [retyped], has_color: true)[0].paragraph
       expect without_line_numbers(paragraph) == without_line_numbers(expected)
     }
   }

@@ -1,18 +1,12 @@
 // The text that the command prints.
 import printf
+import ./checking { Outcome, Verdict }
 import ./examples { Example }
 import ./grammar
 import ./highlight
-import ./journey { Railway, Stop }
+import ./journey { Journey, Stop }
 import ./manual { Diagram }
-import ./paths { allows }
-import ./words { Reading, Word }
-
-pub table Verdict | text: Str {
-  accepted        | "accepted"
-  rejected        | "rejected"
-  unchecked       | "not checked"
-}
+import ./words { Word }
 
 pub fn rules(diagrams: Map<Text, Diagram>) -> Text {
   var text = ""
@@ -24,128 +18,34 @@ pub fn rules(diagrams: Map<Text, Diagram>) -> Text {
   text
 }
 
-// An example gets the verdict of its first reading, unless it has a second that's accepted.
-spec fn is_verdict_on(verdict: Verdict, diagrams: Map<Text, Diagram>, example: Example) -> Bool {
-  unclosed_texts = manual.unclosed_texts(diagrams)
-  if example.text.has('\'')
-      and not unclosed_texts.is_empty()
-      and is_verdict_on_reading(:accepted, diagrams, example, :second(unclosed_texts)) {
-    verdict == :accepted
-  } else {
-    is_verdict_on_reading(verdict, diagrams, example, :first)
-  }
-}
-
-// An example that can be checked is accepted if a complete path consumes all its words, and is
-// rejected if none does.
-spec fn is_verdict_on_reading(
-  verdict: Verdict,
+// An example's verdict, and why it got that.
+pub fn paragraph(
   diagrams: Map<Text, Diagram>,
   example: Example,
-  reading: Reading,
-) -> Bool {
-  if example.is_finished()
-      and example.diagram is some(name)
-      and diagrams.get(name) is some(diagram)
-      and not diagram.is_broken()
-      and words.split(example.text, reading) returns given {
-    verdict == if allows(diagrams, diagram.route, given) { :accepted } else { :rejected }
-  } else {
-    verdict == :unchecked
-  }
-}
-
-// An example's verdict, and the paragraph that shows why.
-pub fn check(
-  diagrams: Map<Text, Diagram>,
-  railway: Railway,
-  example: Example,
+  outcome: Outcome,
   has_color: Bool,
-) -> (Verdict, Text) {
-  proved require identical(railway.diagrams, diagrams)
-
-  // An example that isn't from a block is checked just as it's written.
-  claim if example.command is none { is_verdict_on(result.0, diagrams, example) }
-
-  // A command's final semicolon is left off, unless the diagram accepts the command with it.
-  claim if example.without_semicolon() is some(shorter)
-      and not is_verdict_on(:accepted, diagrams, example) {
-    is_verdict_on(result.0, diagrams, shorter)
-  } else {
-    is_verdict_on(result.0, diagrams, example)
-  }
-
-  as_written = check_as_written(diagrams, railway, example, has_color)
-  if as_written.0 is not :accepted and example.without_semicolon() is some(shorter) {
-    return check_as_written(diagrams, railway, shorter, has_color)
-  }
-
-  as_written
-}
-
-fn check_as_written(
-  diagrams: Map<Text, Diagram>,
-  railway: Railway,
-  example: Example,
-  has_color: Bool,
-) -> (Verdict, Text) {
-  proved require identical(railway.diagrams, diagrams)
-  claim is_verdict_on(result.0, diagrams, example)
-
-  first = check_reading(diagrams, railway, example, :first, has_color)
-  has_second = example.text.has('\'') and not railway.unclosed_texts.is_empty()
-  if first.0 is :accepted or not has_second { return first }
-
-  // Quoted text on a track accepts the same text written bare, even if that would open a string.
-  second = check_reading(diagrams, railway, example, :second(railway.unclosed_texts), has_color)
-  if second.0 is :accepted { second } else { first }
-}
-
-fn check_reading(
-  diagrams: Map<Text, Diagram>,
-  railway: Railway,
-  example: Example,
-  reading: Reading,
-  has_color: Bool,
-) -> (Verdict, Text) {
-  proved require identical(railway.diagrams, diagrams)
-  claim is_verdict_on_reading(result.0, diagrams, example, reading)
-
-  if not example.is_finished() { return unchecked(example, "it's never finished") }
-  name = example.diagram else return unchecked(example, "it has no diagram")
-  given = words.split(example.text, reading) catch _ {
-    return unchecked(example, "a quote is never closed")
-  }
-
-  if not diagrams.has(name) { return unchecked(example, "there's no diagram named {name}") }
-  journey =
-    railway.travel(name, given) else return unchecked(example, "the diagram {name} is broken")
-
-  verdict: Verdict = if journey.stop is none { :accepted } else { :rejected }
-  var text = title(example, verdict)
-  if journey.stop is some(stop) { text.add(line("  {explain(stop, example, given)}")) }
-
-  for index in journey.taken.keys().sorted() {
-    text.add(line("  {diagrams.key_at(index)}:"))
-    for row in highlight.draw(
-      diagrams.value_at(index),
-      journey.taken[index],
-      journey.stop?.at,
-      has_color,
-    ) {
-      text.add(if row.is_empty() { "\n" } else { "    {row}\n" })
+) -> Text {
+  title = "{outcome.verdict().text}{source(example.row)}: {outcome.text.replace("\t", " ")}"
+  var text = "\n" + line(title.trim_end())
+  match outcome.finding {
+    :unchecked(reason) => text.add(line("  {reason}"))
+    :traced(given, journey) => {
+      if journey.stop is some(stop) { text.add(line("  {explain(stop, example, given)}")) }
+      add_tracks(edit text, diagrams, journey, has_color)
     }
   }
 
-  (verdict, text)
+  text
 }
 
-fn unchecked(example: Example, reason: Str) -> (Verdict, Text) {
-  (:unchecked, title(example, :unchecked) + line("  {reason}"))
-}
-
-fn title(example: Example, verdict: Verdict) -> Text {
-  "\n" + line("{verdict.text}{source(example.row)}: {example.text.replace("\t", " ")}".trim_end())
+fn add_tracks(edit text: Text, diagrams: Map<Text, Diagram>, journey: Journey, has_color: Bool) {
+  for index in journey.taken.keys().sorted() {
+    text.add(line("  {diagrams.key_at(index)}:"))
+    diagram = diagrams.value_at(index)
+    for row in highlight.draw(diagram, journey.taken[index], journey.stop?.at, has_color) {
+      text.add(if row.is_empty() { "\n" } else { "    {row}\n" })
+    }
+  }
 }
 
 fn source(row: Int?) -> Text {

@@ -2,11 +2,9 @@
 // the sketch a cell at a time.
 import graph
 import random
-import ./examples { Example }
 import ./grid { Heading, Position }
-import ./journey { Railway }
+import ./helpers { check_all, example_of_x }
 import ./manual
-import ./report
 import ./sketches { Depth, Mark, Sketch, pick, text_of, toward }
 
 // The head of a path. `boxes` has the last cell of each box that it's in. It waits in front of a
@@ -250,8 +248,6 @@ test "an example's verdict, track, furthest point and expected words are the mod
 ) {
   sketch = Sketch(seed, depth, is_ascii)
   text = text_of(sketch.rows())
-  diagrams = manual.parse(text).diagrams
-  railway = Railway(diagrams)
   var rng = random.stream(seed, 1), begun = List<Text>(), examples: List<List<Text>> = [[]]
   while begun.size < max_words {
     for word in vocabulary { examples.push(begun + [word]) }
@@ -262,9 +258,8 @@ test "an example's verdict, track, furthest point and expected words are the mod
     begun.push(pick(edit rng, fitting))
   }
 
-  for words in examples {
-    example = Example { row: none, diagram: "x", text: words.join(" ") }
-    (_, paragraph) = report.check(diagrams, railway, example, has_color: true)
-    Trial { sketch, words }.expect_paragraph(paragraph, text)
+  given = examples.map(words => example_of_x(words.join(" ")))
+  for index, checked in check_all(manual.parse(text), given, has_color: true) {
+    Trial { sketch, words: examples[index] }.expect_paragraph(checked.paragraph, text)
   }
 }

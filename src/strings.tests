@@ -1,9 +1,6 @@
 // Tries strings in single quotes on random examples, and compares their words with a slow model's.
 import random
-import ./examples { Example }
-import ./journey { Railway }
-import ./manual
-import ./report { Verdict }
+import ./helpers { check_in_x, on_track }
 import ./sketches { pick }
 import ./words { Word }
 
@@ -114,22 +111,16 @@ test "an example with no single quote has the words that it would without string
 }
 
 // Its quoted text would open a string, so an example that isn't accepted is read a second time.
-const with_quotes = "other:\n>>-\"'\"--\"'a\"--\"'a,\"--\"a='\"-><\n"
-
-fn verdict_on(track: Str, text: Str, others: Str) -> Verdict {
-  parsed = manual.parse("x:\n>>-{track}-><\n{others}")
-  expect parsed.problems.is_empty()
-  example = Example { row: none, diagram: "x", text }
-  report.check(parsed.diagrams, Railway(parsed.diagrams), example, has_color: false).0
-}
+const with_quotes = "\nother:\n>>-\"'\"--\"'a\"--\"'a,\"--\"a='\"-><\n"
 
 test "a placeholder takes a whole string, and two placeholders never share one" (seed: u64) {
   var rng = random.new(seed)
   string = "'{random_text(edit rng, single_quotes: 3).replace("'", "''")}'"
   for others in ["", with_quotes] {
-    expect verdict_on("<a>", string, others) == :accepted
-    expect verdict_on("F--(--<a>--=--<b>--)", "F({string}={string})", others) == :accepted
-    expect verdict_on("<a>--<b>", string, others) == :rejected
+    expect check_in_x(on_track("<a>") + others, string).verdict == :accepted
+    expect check_in_x(on_track("F--(--<a>--=--<b>--)") + others, "F({string}={string})").verdict
+      == :accepted
+    expect check_in_x(on_track("<a>--<b>") + others, string).verdict == :rejected
   }
 }
 
@@ -137,7 +128,7 @@ test "a string that has lost its closing quote isn't checked" (seed: u64) {
   var rng = random.new(seed)
   example = "COPY '{random_text(edit rng, single_quotes: 3).replace("'", "''")} TO b"
   for others in ["", with_quotes] {
-    expect verdict_on("COPY--<a>--TO--<b>", example, others) == :unchecked
+    expect check_in_x(on_track("COPY--<a>--TO--<b>") + others, example).verdict == :unchecked
   }
 }
 
@@ -145,6 +136,8 @@ test "a track's quoted text changes no verdict in a diagram that lacks it" (seed
   var rng = random.new(seed)
   for track in ["<a>", "<a>--<b>", "<a>--,--<b>", "<a>--=--<b>", "<a>--<b>--<c>"] {
     example = random_text(edit rng, single_quotes: 5)
-    expect verdict_on(track, example, with_quotes) == verdict_on(track, example, "")
+    diagram = on_track(track)
+    expect check_in_x(diagram + with_quotes, example).verdict
+      == check_in_x(diagram, example).verdict
   }
 }

@@ -1,7 +1,8 @@
 // Writes tables into a manual, and checks that it reads as it did without them.
-import ./journey { Railway }
+import ./checking { Verdict }
+import ./helpers { verdicts_in }
 import ./manual
-import ./report { Verdict }
+import ./report
 
 table Content | text: Str {
   empty       | ""
@@ -80,10 +81,9 @@ const sections: List<Text> = [
 // The rules, the verdicts and the problems, which together decide the exit code.
 fn outcome(text: Str) -> (Text, List<Verdict>, List<Text>) {
   parsed = manual.parse(text)
-  railway = Railway(parsed.diagrams)
   (
     report.rules(parsed.diagrams),
-    parsed.examples.map(example => report.check(parsed.diagrams, railway, example, false).0),
+    verdicts_in(parsed),
     parsed.problems.map(problem => "{problem.message}"),
   )
 }

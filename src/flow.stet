@@ -3,95 +3,9 @@
 // A branch and a return loop can have the same shape, so this is what keeps a path from coming to
 // the end of one branch and backing into another.
 import graph
-import ./drawing { Drawing }
-import ./glyphs { Glyph }
 import ./grid { Heading, Position }
-import ./pieces { Pieces, arms_where, four_ways, level, upright }
+import ./pieces { Pieces, beyond }
 import ./problem { Problem }
-
-// Gives a flow to every run that a path could get to.
-pub fn direct(edit track: Pieces, drawn: Drawing) {
-  forks = track.keys().filter(at => drawn.glyphs[at] is not :line(_) and looks_like_fork(track, at))
-  for at in forks { track[at].shape = :junction }
-
-  direct_runs(edit track)
-
-  // If a branch runs the other way, it's really one track that crosses the line and turns back.
-  for at in forks {
-    if branches(track, at).any(branch => track[branch].flow != track[at].flow) {
-      track[at].shape = :crossing
-    }
-  }
-
-  for at, piece in track {
-    if piece.shape is :crossing { check_crossing(drawn.glyphs, at) }
-    check_touching(drawn.glyphs, track, at)
-  }
-}
-
-// Whether this is a crossing whose upright has only branches on it, all to the same side.
-fn looks_like_fork(track: Pieces, at: Position) -> Bool {
-  if track[at].shape != :crossing { return false }
-
-  others = branches(track, at)
-  others.all(other => not track[other].arms.west) or others.all(other => not track[other].arms.east)
-}
-
-// The other cells at which level track meets this cell's upright.
-fn branches(track: Pieces, at: Position) -> List<Position> {
-  (beyond(track, at, :north) + beyond(track, at, :south)).filter(
-    cell => track[cell].arms != upright
-  )
-}
-
-// The cells that lie straight ahead, as far as the track goes.
-fn beyond(track: Pieces, from: Position, heading: Heading) -> List<Position> {
-  var cells = List<Position>(), at = from
-  while track[at].arms.has(heading) and track.has(at.step(heading)) {
-    at = at.step(heading)
-    cells.push(at)
-  }
-
-  cells
-}
-
-// Fails at a crossing that's just as likely to be meant as a junction.
-fn check_crossing(cells: Map<Position, Glyph>, at: Position) {
-  if cells[at] is :line(_) { return }
-
-  if [at, at.step(:south)].all(cell => cells[cell] == :joint(four_ways)) {
-    fail Problem { at, message: "can't tell if this + joins the one below. Put a row between them" }
-  }
-
-  if cells[at.step(:north)] == :arrow(:south) or cells[at.step(:south)] == :arrow(:north) {
-    fail Problem { at, message: "can't tell if the arrow joins this track or crosses it" }
-  }
-}
-
-// ASCII doesn't show whether two joints that touch are joined. This fails if neither needs the
-// other, and joining them makes a crossing, or makes track of both a `.` and a `'`.
-fn check_touching(cells: Map<Position, Glyph>, track: Pieces, at: Position) {
-  for side in Heading.all {
-    other = at.step(side)
-    if can_spare(cells, track, at, side)
-        and can_spare(cells, track, other, side.opposite())
-        and (track[at].shape is :crossing
-          or [at, other].all(cell => cells[cell].is_ascii_corner())) {
-      fail Problem {
-        at: other,
-        message: "can't tell if this joins the track that it touches. Move them apart, or quote it",
-      }
-    }
-  }
-}
-
-// Whether this is a joint that would still be a turn, or a word, without its arm on this side.
-fn can_spare(cells: Map<Position, Glyph>, track: Pieces, at: Position, side: Heading) -> Bool {
-  if cells[at] is not :joint(_) or not track[at].arms.has(side) { return false }
-
-  rest = arms_where(other => other != side and track[at].arms.has(other))
-  rest.has_turn() or (cells[at].is_ascii_corner() and rest == level)
-}
 
 // A cell of a run, and a way for that run to go.
 data Entry { at: Position, heading: Heading }
@@ -99,7 +13,7 @@ data Entry { at: Position, heading: Heading }
 // A run follows its arrows, and the others take their flow from those. But one that then leads
 // nowhere is a loop's return that was taken for a branch. It's turned round, as if it had an arrow,
 // and the rest are directed afresh.
-fn direct_runs(edit track: Pieces) {
+pub fn direct_runs(edit track: Pieces) {
   var settled = replace(edit track, Map()), settled_cells = Deque<Entry>()
   for arrow in arrows(settled) {
     // The first arrow of a run directs all of it, so the others can be skipped.

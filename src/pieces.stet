@@ -52,6 +52,17 @@ pub fn Piece.allows(self, entering: Heading, leaving: Heading) -> Bool {
 
 pub type Pieces = Map<Position, Piece>
 
+// The cells that lie straight ahead, as far as the track goes.
+pub fn beyond(track: Pieces, from: Position, heading: Heading) -> List<Position> {
+  var cells = List<Position>(), at = from
+  while track[at].arms.has(heading) and track.has(at.step(heading)) {
+    at = at.step(heading)
+    cells.push(at)
+  }
+
+  cells
+}
+
 // A cell on a path, and the heading with which the path came into it.
 pub data Pose { at: Position, heading: Heading }
 

@@ -2,6 +2,7 @@
 part route_lemmas
 
 import graph
+import ./crossings
 import ./drawing { Drawing }
 import ./flow
 import ./grid { Position }
@@ -40,9 +41,13 @@ pub fn follow(drawn: Drawing) -> Route {
   route_over(track_of(drawn), start_pose(drawn), end_pose(drawn), drawn.labels)
 }
 
-fn track_of(drawn: Drawing) -> Pieces {
+// The drawing's pieces, with their flows and with the forks told from the crossings.
+pub fn track_of(drawn: Drawing) -> Pieces {
   var track = joining.join(drawn)
-  flow.direct(edit track, drawn)
+  forks = crossings.open_forks(edit track, drawn.glyphs)
+  flow.direct_runs(edit track)
+  crossings.close_false_forks(edit track, forks)
+  crossings.refuse_unclear(track, drawn.glyphs)
   track
 }
 

@@ -10,57 +10,35 @@ import ./problem { Problem }
 // A cell of a run, and a way for that run to go.
 data Entry { at: Position, heading: Heading }
 
+// Track on which some of the runs have a flow. `unexplored` has the cells of those runs that
+// haven't yet passed it on to their branches.
+data Draft { track: Pieces, unexplored: Deque<Entry> = Deque() }
+
+// Gives a flow to every run that a path could get to.
+//
 // A run follows its arrows, and the others take their flow from those. But one that then leads
-// nowhere is a loop's return that was taken for a branch. It's turned round, as if it had an arrow,
-// and the rest are directed afresh.
-pub fn direct_runs(edit track: Pieces) {
-  var settled = replace(edit track, Map()), settled_cells = Deque<Entry>()
-  for arrow in arrows(settled) {
-    // The first arrow of a run directs all of it, so the others can be skipped.
-    if settled.get(arrow.at.step(:west)) is some(before) and before.flow is not none { continue }
-    direct_run(edit settled, edit settled_cells, arrow)
-  }
-
+// nowhere is a loop's return that was taken for a branch. It's turned round, as if it had an arrow.
+// Other runs may have taken their flow from it, so each round starts afresh from what's settled.
+pub fn directed(take track: Pieces) -> Pieces {
+  var settled = Draft { track }
+  settled.follow_arrows()
   loop {
-    track = copy settled
-    spread(edit track, copy settled_cells)
-    turned = dead_ends(track).flat_map(end => way_back(settled, end))
-    if turned.is_empty() { return }
+    var attempt = copy settled
+    attempt.spread()
+    turned = dead_ends(attempt.track).flat_map(end => way_back(settled.track, end))
+    if turned.is_empty() { return attempt.track }
 
-    direct_free_runs(edit settled, edit settled_cells, turned)
+    // A way back begins with a run that isn't settled. So each round settles at least one more, and
+    // the loop ends.
+    settled.fill_in(turned)
   }
 }
 
-// A run with no flow keeps the heading of the run that it branches from. Only the runs that are
-// left over after that are entered by a U-turn. One from the end of a run is the last resort, since
-// it may be backing into a track that merges with that run.
-fn spread(edit track: Pieces, take unexplored: Deque<Entry>) {
-  var u_turns_from_ends = List<Entry>()
-  while not unexplored.is_empty() {
-    var u_turns = List<Entry>()
-    while unexplored.pop_front() is some(from) {
-      for turning in turnings(track, from, :north) + turnings(track, from, :south) {
-        if turning.entry.heading == from.heading or turning.is_only_way {
-          direct_free_runs(edit track, edit unexplored, [turning.entry])
-        } else if track[from.at].arms.has(from.heading) {
-          u_turns.push(turning.entry)
-        } else {
-          u_turns_from_ends.push(turning.entry)
-        }
-      }
-    }
-
-    direct_free_runs(edit track, edit unexplored, u_turns)
-    if unexplored.is_empty() {
-      direct_free_runs(edit track, edit unexplored, replace(edit u_turns_from_ends, []))
-    }
-  }
-}
-
-// Directs those of these runs that have no flow yet.
-fn direct_free_runs(edit track: Pieces, edit unexplored: Deque<Entry>, entries: [Entry]) {
-  for entry in entries {
-    if track[entry.at].flow is none { direct_run(edit track, edit unexplored, entry) }
+fn Draft.follow_arrows(edit self) {
+  for arrow in arrows(@track) {
+    // The first arrow of a run directs all of it, so the others can be skipped.
+    if @track.get(arrow.at.step(:west)) is some(before) and before.flow is not none { continue }
+    @set_flow(arrow)
   }
 }
 
@@ -71,17 +49,49 @@ fn arrows(track: Pieces) -> List<Entry> {
     .filter(entry => entry.heading.is_level())
 }
 
-// Runs to the east are explored first, so a run that could go either way goes east.
-fn direct_run(edit track: Pieces, edit unexplored: Deque<Entry>, entry: Entry) {
+// A run with no flow keeps the heading of the run that it branches from. Only the runs that are
+// left over after that are entered by a U-turn. One from the end of a run is the last resort, since
+// it may be backing into a track that merges with that run.
+fn Draft.spread(edit self) {
+  var u_turns_from_ends = List<Entry>()
+  while not @unexplored.is_empty() {
+    var u_turns = List<Entry>()
+    while @unexplored.pop_front() is some(from) {
+      for turning in turnings(@track, from, :north) + turnings(@track, from, :south) {
+        if turning.entry.heading == from.heading or turning.is_only_way {
+          @fill_in([turning.entry])
+        } else if @track[from.at].arms.has(from.heading) {
+          u_turns.push(turning.entry)
+        } else {
+          u_turns_from_ends.push(turning.entry)
+        }
+      }
+    }
+
+    @fill_in(u_turns)
+    if @unexplored.is_empty() { @fill_in(replace(edit u_turns_from_ends, [])) }
+  }
+}
+
+// Sets the flow of those of these runs that have none yet.
+fn Draft.fill_in(edit self, entries: [Entry]) {
+  for entry in entries {
+    if @track[entry.at].flow is none { @set_flow(entry) }
+  }
+}
+
+// Sets the flow of the entry's whole run. Runs to the east are explored first, so a run that could
+// go either way goes east.
+fn Draft.set_flow(edit self, entry: Entry) {
   heading = entry.heading
-  for at in beyond(track, entry.at, :west) + [entry.at] + beyond(track, entry.at, :east) {
-    if track[at].flow == heading.opposite() {
+  for at in beyond(@track, entry.at, :west) + [entry.at] + beyond(@track, entry.at, :east) {
+    if @track[at].flow == heading.opposite() {
       fail Problem { at, message: "the arrows on this track point both ways" }
     }
 
-    track[at].flow = heading
+    @track[at].flow = heading
     cell = Entry { at, heading }
-    if heading is :east { unexplored.push_front(cell) } else { unexplored.push_back(cell) }
+    if heading is :east { @unexplored.push_front(cell) } else { @unexplored.push_back(cell) }
   }
 }
 

@@ -45,7 +45,7 @@ pub fn follow(drawn: Drawing) -> Route {
 pub fn track_of(drawn: Drawing) -> Pieces {
   var track = joining.join(drawn)
   forks = crossings.open_forks(edit track, drawn.glyphs)
-  flow.direct_runs(edit track)
+  track = flow.directed(track)
   crossings.close_false_forks(edit track, forks)
   crossings.refuse_unclear(track, drawn.glyphs)
   track

@@ -18,6 +18,35 @@ fn with_tool(scene: fn()) {
   scenarios.run(main, autostart: false, files: [("in", going)], scene)
 }
 
+// Runs the tool on this manual, with no options.
+fn expect_result(text: Str, expected: CommandResult) {
+  with_tool(() => { expect run_command("-", input: text) == expected })
+}
+
+// The report on a block of commands, after its rule. The block begins on line 5.
+fn report_on(track: Str, block: Str) -> List<Text> {
+  stdout = run_command("-", input: "x:\n>>-{track}-><\nExamples:\n```\n{block}\n```").stdout
+  stdout.lines()[2..].map(line => "{line}")
+}
+
+// What follows the rules, if the manual's one example is of a broken diagram.
+fn unchecked(line: Int, example: Str, name: Str) -> Text {
+  "\nnot checked (line {line}): {example}\n  the diagram {name} is broken\n"
+    + "\n1 example: 1 not checked\n"
+}
+
+fn stray_line(line: Int, name: Str) -> Text {
+  "-:{line}:1: this line stands between two drawings of {name} and can't be read as one\n"
+}
+
+fn heading_without_examples(line: Int) -> Text { "-:{line}:1: this heading gets no examples\n" }
+
+// A diagram of two lines, its rule, and two of the ways in which a paragraph shows its track.
+const copy_diagram = "copy:\n>>-COPY--<file>--TO--<place>-><"
+const copy_rule = `copy ::= "COPY" <file> "TO" <place>`
+const copy_complete = "  copy:\n    >>#COPY##<file>##TO##<place>#><"
+const copy_stopped_at_to = "  copy:\n    >>#COPY##<file>#XTO--<place>-><"
+
 test "the rules are printed, and each example is traced" with scenarios {
   traces = """
 
@@ -140,26 +169,13 @@ test "a reader that goes away ends the tool with 141" with scenarios {
   })
 }
 
-fn expect_result(text: Str, expected: CommandResult) {
-  with_tool(() => { expect run_command("-", input: text) == expected })
-}
-
-fn stray_on_line_4(name: Str) -> Text {
-  "-:4:1: this line stands between two drawings of {name} and can't be read as one\n"
-}
-
-fn unchecked(line: Int, example: Str, name: Str) -> Text {
-  "\nnot checked (line {line}): {example}\n  the diagram {name} is broken\n"
-    + "\n1 example: 1 not checked\n"
-}
-
 test "a long diagram whose middle has lost a marker is broken" with scenarios {
   expect_result(
     "copy:\n>>-COPY--<file>-->\n\n>--TO--<place>----\n\n>--NOW-><\n\nexample: COPY a NOW\n",
     CommandResult {
       exit_code: 1,
       stdout: unchecked(8, "COPY a NOW", "copy"),
-      stderr: stray_on_line_4("copy"),
+      stderr: stray_line(4, "copy"),
     },
   )
 }
@@ -177,19 +193,19 @@ test "a damaged middle in box-drawing characters is reported on its first line" 
     example: COPY FAST a
     """
   stdout = unchecked(9, "COPY FAST a", "copy")
-  expect_result(text, CommandResult { exit_code: 1, stdout, stderr: stray_on_line_4("copy") })
+  expect_result(text, CommandResult { exit_code: 1, stdout, stderr: stray_line(4, "copy") })
 }
 
 test "a note after an arrowhead breaks only its own diagram" with scenarios {
   text = "copy:\n>>-COPY-->\n\n>--TO--<place>-->  (1)\n\n>--NOW-><\n\nstop:\n>>-STOP-><\n"
   stdout = "stop ::= \"STOP\"\n\nno examples\n"
-  expect_result(text, CommandResult { exit_code: 1, stdout, stderr: stray_on_line_4("copy") })
+  expect_result(text, CommandResult { exit_code: 1, stdout, stderr: stray_line(4, "copy") })
 }
 
 test "a middle that ends in a colon isn't passed over as a name" with scenarios {
   text = "open:\n>>-OPEN-->\n\n>--<host>--:\n\n>--<port>-><\n\nexample: OPEN 80\n"
   stdout = unchecked(8, "OPEN 80", "open")
-  expect_result(text, CommandResult { exit_code: 1, stdout, stderr: stray_on_line_4("open") })
+  expect_result(text, CommandResult { exit_code: 1, stdout, stderr: stray_line(4, "open") })
 }
 
 test "fences and examples may stand between the drawings of a long diagram" with scenarios {
@@ -271,21 +287,18 @@ test "a table or a file tree under a name is still prose" with scenarios {
   expect_result(text, CommandResult { stdout })
 }
 
-const copying = "copy:\n>>-COPY--<file>-><\n\n"
-const copying_rule = "copy ::= \"COPY\" <file>\n"
-
 // The prose stands between a diagram and its example.
 fn expect_ignored(prose: Str) {
   stdout = """
-    {copying_rule}
-    accepted (line {prose.lines().size + 5}): COPY a
-      copy:
-        >>#COPY##<file>#><
+    {copy_rule}
+
+    accepted (line {prose.lines().size + 5}): COPY a TO b
+    {copy_complete}
 
     1 example: 1 accepted
 
     """
-  expect_result("{copying}{prose}\n\nexample: COPY a\n", CommandResult { stdout })
+  expect_result("{copy_diagram}\n\n{prose}\n\nexample: COPY a TO b\n", CommandResult { stdout })
 }
 
 test "a table is prose, even if its columns don't line up" with scenarios {
@@ -317,7 +330,7 @@ test "a table between two drawings breaks their diagram" with scenarios {
   expect_result("copy:\n>>-COPY-->\n\n{rows}\n\n>--<file>-><\n\nexample: COPY a\n", CommandResult {
     exit_code: 1,
     stdout: unchecked(10, "COPY a", "copy"),
-    stderr: stray_on_line_4("copy"),
+    stderr: stray_line(4, "copy"),
   })
 }
 
@@ -326,16 +339,16 @@ test "a damaged drawing is no table just because its lines begin with bars" with
     ("|--+-KB-+--\n   |    |\n   '-MB-'", "MB", "end, such as ><"),
     ("|--KB--|\n|--BYTES--|", "KB", "start, such as >>"),
   )
-  expect_result("{copying}unit:\n{drawn}\n\nexample: {example}\n", CommandResult {
+  expect_result("{copy_diagram}\n\nunit:\n{drawn}\n\nexample: {example}\n", CommandResult {
     exit_code: 1,
-    stdout: copying_rule + unchecked(drawn.lines().size + 6, example, "unit"),
+    stdout: "{copy_rule}\n" + unchecked(drawn.lines().size + 6, example, "unit"),
     stderr: "-:5:1: this drawing has no {fault}\n",
   })
 }
 
 test "one line of bars and hyphens is a drawing" with scenarios {
-  stdout = "{copying_rule}nothing ::= ()\n\nno examples\n"
-  expect_result("{copying}nothing:\n|------|\n", CommandResult { stdout })
+  stdout = "{copy_rule}\nnothing ::= ()\n\nno examples\n"
+  expect_result("{copy_diagram}\n\nnothing:\n|------|\n", CommandResult { stdout })
 }
 
 const listing = "ls:\n>>-ls--\"--color=auto\"-><\n\n"
@@ -461,8 +474,7 @@ test "brackets are still words if they're alone, in pairs or in quotes" with sce
 
 test "the commands that are indented under a heading are checked" with scenarios {
   text = """
-    copy:
-    >>-COPY--<file>--TO--<place>-><
+    {copy_diagram}
 
     stop:
     >>-STOP-><
@@ -485,17 +497,15 @@ test "the commands that are indented under a heading are checked" with scenarios
     example: STOP
     """
   stdout = """
-    copy ::= "COPY" <file> "TO" <place>
+    {copy_rule}
     stop ::= "STOP"
 
     accepted (line 10): COPY a TO b
-      copy:
-        >>#COPY##<file>##TO##<place>#><
+    {copy_complete}
 
     rejected (line 16): COPY a b
       stopped at word 3, "b": expected "TO"
-      copy:
-        >>#COPY##<file>#XTO--<place>-><
+    {copy_stopped_at_to}
 
     accepted (line 22): STOP
       stop:
@@ -538,7 +548,7 @@ test "a block between two drawings breaks their diagram" with scenarios {
   expect_result("copy:\n>>-COPY-->\n\nExample:\n    COPY a\n\n>--<file>-><\n", CommandResult {
     exit_code: 1,
     stdout: unchecked(5, "COPY a", "copy"),
-    stderr: "-:5:1: this line stands between two drawings of copy and can't be read as one\n",
+    stderr: stray_line(5, "copy"),
   })
 }
 
@@ -583,9 +593,9 @@ test "a closing fence opens no block, and a block holds no heading" with scenari
 const unclosed_fence = "this fence is never closed, so its examples aren't checked\n"
 
 test "an unclosed fence fails the run" with scenarios {
-  expect_result("{copying}Examples:\n```\nCOPY a\n", CommandResult {
+  expect_result("{copy_diagram}\n\nExamples:\n```\nCOPY a\n", CommandResult {
     exit_code: 1,
-    stdout: "{copying_rule}\nno examples\n",
+    stdout: "{copy_rule}\n\nno examples\n",
     stderr: "-:5:1: {unclosed_fence}",
   })
 }
@@ -600,8 +610,7 @@ test "an unclosed fence doesn't hide that there's no diagram" with scenarios {
 
 test "an unfinished command isn't checked, and an unclosed fence gives none" with scenarios {
   text = """
-    copy:
-    >>-COPY--<file>--TO--<place>-><
+    {copy_diagram}
 
     Examples:
       COPY a TO \\
@@ -614,25 +623,18 @@ test "an unfinished command isn't checked, and an unclosed fence gives none" wit
     ```
     """
   stdout = """
-    copy ::= "COPY" <file> "TO" <place>
+    {copy_rule}
 
     not checked (line 5): COPY a TO
       it's never finished
 
     accepted (line 7): COPY c TO d
-      copy:
-        >>#COPY##<file>##TO##<place>#><
+    {copy_complete}
 
     2 examples: 1 accepted, 1 not checked
 
     """
   expect_result(text, CommandResult { exit_code: 1, stdout, stderr: "-:10:1: {unclosed_fence}" })
-}
-
-// The report on a block of commands, after its rule.
-fn report_on(track: Str, block: Str) -> List<Text> {
-  stdout = run_command("-", input: "x:\n>>-{track}-><\nExamples:\n```\n{block}\n```").stdout
-  stdout.lines()[2..].map(line => "{line}")
 }
 
 test "a stop in a command of several lines gives the line where its word begins" with scenarios {
@@ -652,8 +654,7 @@ test "a stop in a command of several lines gives the line where its word begins"
 
 test "a session's prompts and output are left out" with scenarios {
   text = """
-    copy:
-    >>-COPY--<file>--TO--<place>-><
+    {copy_diagram}
 
     Example 1:
     ```console
@@ -666,15 +667,13 @@ test "a session's prompts and output are left out" with scenarios {
     ```
     """
   stdout = """
-    copy ::= "COPY" <file> "TO" <place>
+    {copy_rule}
 
     accepted (line 6): COPY #notes TO b
-      copy:
-        >>#COPY##<file>##TO##<place>#><
+    {copy_complete}
 
     accepted (line 10): COPY c TO d
-      copy:
-        >>#COPY##<file>##TO##<place>#><
+    {copy_complete}
 
     2 examples: 2 accepted
 
@@ -739,8 +738,7 @@ test "statements run over several lines, up to their semicolons" with scenarios 
 
 test "a section of examples has its fenced blocks, but not another heading's" with scenarios {
   text = """
-    copy:
-    >>-COPY--<file>--TO--<place>-><
+    {copy_diagram}
 
     ## Examples
 
@@ -773,20 +771,18 @@ test "a section of examples has its fenced blocks, but not another heading's" wi
     >>-COMMIT--;-><
     """
   stdout = """
-    copy ::= "COPY" <file> "TO" <place>
+    {copy_rule}
     commit ::= "COMMIT" ";"
 
     accepted (line 10): COPY a TO b
-      copy:
-        >>#COPY##<file>##TO##<place>#><
+    {copy_complete}
 
     accepted (line 16): COMMIT;
       commit:
         >>#COMMIT##;#><
 
     accepted (line 22): COPY c TO d
-      copy:
-        >>#COPY##<file>##TO##<place>#><
+    {copy_complete}
 
     3 examples: 3 accepted
 
@@ -858,8 +854,7 @@ test "a placeholder takes a string, whatever it holds" with scenarios {
 
 test "a keyword doesn't take a string, and a stop shows it whole" with scenarios {
   text = """
-    copy:
-    >>-COPY--<file>--TO--<place>-><
+    {copy_diagram}
 
     example: COPY 'TO' TO b
     example: COPY a 'TO' b
@@ -867,26 +862,22 @@ test "a keyword doesn't take a string, and a stop shows it whole" with scenarios
     example: COPY 'a TO b'
     """
   stdout = """
-    copy ::= "COPY" <file> "TO" <place>
+    {copy_rule}
 
     accepted (line 4): COPY 'TO' TO b
-      copy:
-        >>#COPY##<file>##TO##<place>#><
+    {copy_complete}
 
     rejected (line 5): COPY a 'TO' b
       stopped at word 3, "'TO'": expected "TO"
-      copy:
-        >>#COPY##<file>#XTO--<place>-><
+    {copy_stopped_at_to}
 
     rejected (line 6): COPY 'a b' 'c, d'
       stopped at word 3, "'c, d'": expected "TO"
-      copy:
-        >>#COPY##<file>#XTO--<place>-><
+    {copy_stopped_at_to}
 
     rejected (line 7): COPY 'a TO b'
       ran out of words: expected "TO"
-      copy:
-        >>#COPY##<file>#XTO--<place>-><
+    {copy_stopped_at_to}
 
     4 examples: 1 accepted, 3 rejected
 
@@ -931,28 +922,24 @@ test "a string may be empty, or hold a doubled quote or a backslash" with scenar
 
 test "a string may hold a double quote, and have text after it" with scenarios {
   text = """
-    copy:
-    >>-COPY--<file>--TO--<place>-><
+    {copy_diagram}
 
     example: COPY '5" disk' TO "the '90s"
     example: COPY 'my notes'.txt TO b
     example: COPY a 'it''s b'.txt
     """
   stdout = """
-    copy ::= "COPY" <file> "TO" <place>
+    {copy_rule}
 
     accepted (line 4): COPY '5" disk' TO "the '90s"
-      copy:
-        >>#COPY##<file>##TO##<place>#><
+    {copy_complete}
 
     accepted (line 5): COPY 'my notes'.txt TO b
-      copy:
-        >>#COPY##<file>##TO##<place>#><
+    {copy_complete}
 
     rejected (line 6): COPY a 'it''s b'.txt
       stopped at word 3, "'it''s b'.txt": expected "TO"
-      copy:
-        >>#COPY##<file>#XTO--<place>-><
+    {copy_stopped_at_to}
 
     3 examples: 2 accepted, 1 rejected
 
@@ -962,15 +949,14 @@ test "a string may hold a double quote, and have text after it" with scenarios {
 
 test "an example whose string is never closed isn't checked" with scenarios {
   text = """
-    copy:
-    >>-COPY--<file>--TO--<place>-><
+    {copy_diagram}
 
     example: COPY 'a TO b
     example: COPY a TO 'b''
     example: COPY a TO b'
     """
   stdout = """
-    copy ::= "COPY" <file> "TO" <place>
+    {copy_rule}
 
     not checked (line 4): COPY 'a TO b
       a quote is never closed
@@ -979,8 +965,7 @@ test "an example whose string is never closed isn't checked" with scenarios {
       a quote is never closed
 
     accepted (line 6): COPY a TO b'
-      copy:
-        >>#COPY##<file>##TO##<place>#><
+    {copy_complete}
 
     3 examples: 1 accepted, 2 not checked
 
@@ -1025,22 +1010,18 @@ test "a string may run over the lines of a command" with scenarios {
 }
 
 test "--example may have strings" with scenarios {
-  text = """
-    copy:
-    >>-COPY--<file>--TO--<place>-><
-    """
   stdout = """
-    copy ::= "COPY" <file> "TO" <place>
+    {copy_rule}
 
     accepted: COPY 'a  b' TO '(c)'
-      copy:
-        >>#COPY##<file>##TO##<place>#><
+    {copy_complete}
 
     1 example: 1 accepted
 
     """
   with_tool(() => {
-    expect run_command(`- -e "COPY 'a  b' TO '(c)'"`, input: text) == CommandResult { stdout }
+    expect run_command(`- -e "COPY 'a  b' TO '(c)'"`, input: copy_diagram)
+      == CommandResult { stdout }
   })
 }
 
@@ -1079,23 +1060,20 @@ test "a track's quoted text changes nothing for an example that it doesn't accep
   with_tool(() => { expect report_on(track, example)[1] == "  {reason}" })
 }
 
-const copying_to = "copy:\n>>-COPY--<file>--TO--<place>-><\n\n"
-const copying_to_rule = "copy ::= \"COPY\" <file> \"TO\" <place>\n"
-const no_examples_on_line_4 = "-:4:1: this heading gets no examples\n"
-
 test "a heading whose block is skipped fails the run" with scenarios {
   skipped = each("### Basic\n\n```\njunk\n```", "    junk", "```\n# COPY a TO b\n```")
-  expect_result("{copying_to}## Examples\n\n{skipped}\n", CommandResult {
+  expect_result("{copy_diagram}\n\n## Examples\n\n{skipped}\n", CommandResult {
     exit_code: 1,
-    stdout: "{copying_to_rule}\nno examples\n",
-    stderr: no_examples_on_line_4,
+    stdout: "{copy_rule}\n\nno examples\n",
+    stderr: heading_without_examples(4),
   })
 }
 
 test "an example of the next diagram doesn't make up for a heading that gets none" with scenarios {
-  text = "{copying_to}Examples:\n    # COPY a b\n\nstop:\n>>-STOP-><\n\nexample: STOP\n"
+  text = "{copy_diagram}\n\nExamples:\n    # COPY a b\n\nstop:\n>>-STOP-><\n\nexample: STOP\n"
   stdout = """
-    {copying_to_rule}stop ::= "STOP"
+    {copy_rule}
+    stop ::= "STOP"
 
     accepted (line 10): STOP
       stop:
@@ -1104,20 +1082,22 @@ test "an example of the next diagram doesn't make up for a heading that gets non
     1 example: 1 accepted
 
     """
-  expect_result(text, CommandResult { exit_code: 1, stdout, stderr: no_examples_on_line_4 })
+  expect_result(text, CommandResult { exit_code: 1, stdout, stderr: heading_without_examples(4) })
 }
 
 test "a heading that gets no examples is reported even with --example" with scenarios {
   with_tool(() => {
-    ran = run_command(`- -e "COPY a TO b"`, input: "{copying_to}  Examples:\n")
+    ran = run_command(`- -e "COPY a TO b"`, input: "{copy_diagram}\n\n  Examples:\n")
     expect ran.stdout.ends_with("\n1 example: 1 accepted\n")
-    expect ran.exit_code == 1 and ran.stderr == no_examples_on_line_4
+    expect ran.exit_code == 1 and ran.stderr == heading_without_examples(4)
   })
 }
 
 test "a heading isn't reported if an example follows it, or if it names a drawing" with scenarios {
   text = """
-    {copying_to}## Examples
+    {copy_diagram}
+
+    ## Examples
 
     ### Basic
 
@@ -1131,11 +1111,11 @@ test "a heading isn't reported if an example follows it, or if it names a drawin
     >>-EXAMPLES-><
     """
   stdout = """
-    {copying_to_rule}Examples ::= "EXAMPLES"
+    {copy_rule}
+    Examples ::= "EXAMPLES"
 
     accepted (line 10): COPY a TO b
-      copy:
-        >>#COPY##<file>##TO##<place>#><
+    {copy_complete}
 
     1 example: 1 accepted
 
@@ -1489,7 +1469,7 @@ test "arrows and operators may touch placeholders" with scenarios {
     >>-<a> <= <b> >= <c>--<(0,1]>-><
     """
   stdout = """
-    copy ::= "COPY" <file> "TO" <place>
+    {copy_rule}
     list ::= <item> (<sep> <item>)*
     test ::= <a> "<=" <b> ">=" <c> <(0,1]>
 

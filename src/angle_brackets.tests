@@ -1,16 +1,17 @@
 // Puts angle brackets on a track, and checks that operators and placeholders aren't mixed up.
 import random
-import ./manual { Manual }
-import ./report
-import ./sketches { pick }
+import ./helpers { on_track, pick, rules_in }
+import ./manual
 import ./words
-
-fn on_track(text: Str, line: Str) -> Manual { manual.parse("x:\n>>{line}{text}{line}><") }
 
 // The right-hand side of the track's rule, if it has one.
 fn rule_for(text: Str, line: Str) -> Text? {
-  rules = report.rules(on_track(text, line).diagrams)
+  rules = rules_in(on_track(text, line))
   Text((try rules.strip_prefix("x ::= ")).trim_end())
+}
+
+fn faulty_columns(text: Str, line: Str) -> List<Int> {
+  manual.parse(on_track(text, line)).problems.map(problem => problem.at.column)
 }
 
 const scraps: List<Text> = [
@@ -29,8 +30,7 @@ test "what follows = is the placeholder that it would be alone, or is reported a
       if rule_for("<{name}>", line) == "<{name}>" {
         expect rule_for(text, line) == "{try rule_for(before, line)} <{name}>"
       } else {
-        problems = on_track(text, line).problems
-        expect problems.map(problem => problem.at.column) == [">>-{before}".size]
+        expect faulty_columns(text, line) == [">>-{before}".size]
         expect rule_for(text, line) is none
       }
     }
@@ -38,11 +38,11 @@ test "what follows = is the placeholder that it would be alone, or is reported a
 }
 
 test "=< is reported at its <, even in a word that's half a box" {
-  expect on_track("k==<[>", "-").problems.map(problem => problem.at.column) == [6]
+  expect faulty_columns("k==<[>", "-") == [6]
 }
 
 test "=< is reported at its <, even if the word that it begins has an unclosed quote" {
-  expect on_track(`k=<a"b`, "-").problems.map(problem => problem.at.column) == [5]
+  expect faulty_columns(`k=<a"b`, "-") == [5]
 }
 
 test "a box may hold an operator, but not an arrow" {

@@ -1,12 +1,11 @@
 // Takes a bracket from a box, and checks that the loss is reported and that sound words aren't.
 import random
+import ./helpers { on_track, pick, rules_in }
 import ./manual
 import ./report
-import ./sketches { Depth, Sketch, pick, text_of }
+import ./sketches { Depth, Sketch, text_of }
 
 fn is_broken(text: Str) -> Bool { manual.parse(text).diagrams["x"].is_broken() }
-
-fn on_track(text: Str, line: Str) -> Text { "x:\n>>{line}{text}{line}><" }
 
 const names: List<Text> = ["a", "7", "v", "日本", "a b", "a-b", "a,b", "a=b", "f(x)y", "a.b c#d"]
 
@@ -67,7 +66,7 @@ test "a word is refused just if its brackets differ in number, and it has more t
 
 test "letters among as many [ as ] are a word, if no box could have left them" {
   word = each("]a[", "a][b", "].a[", "[]a", "a[][]", "[a|b]")
-  expect report.rules(manual.parse(on_track(word, "─")).diagrams) == "x ::= \"{word}\"\n"
+  expect rules_in(on_track(word, "─")) == "x ::= \"{word}\"\n"
 }
 
 test "half a box between two operators isn't taken for a placeholder" {
@@ -80,5 +79,5 @@ test "half a box between two operators isn't taken for a placeholder" {
 }
 
 test "any other placeholder may have a bracket in it" {
-  expect report.rules(manual.parse(on_track("<(0,1]>", "-")).diagrams) == "x ::= <(0,1]>\n"
+  expect rules_in(on_track("<(0,1]>", "-")) == "x ::= <(0,1]>\n"
 }

@@ -1,12 +1,31 @@
-// What several files of tests share. None of it is a model, since it calls the program's own code.
+// What several files of tests share. It makes inputs and calls the program, and has no model.
+import random { Rng }
 import ./checking { Verdict }
 import ./examples { Example }
 import ./journey { Railway }
 import ./manual { Manual }
 import ./report
 
+pub fn pick<T: Copy>(edit rng: Rng, items: [T]) -> T { items[rng.below(items.size)] }
+
+// Replaces each character of `from` with the one at the same place in `to`.
+pub fn translated(text: Str, from: Str, to: Str) -> Text {
+  (olds, news) = (from.char_list(), to.char_list())
+  var result = ""
+  for char in text.chars {
+    result.push_char(if olds.find(char) is some(at) { news[at] } else { char })
+  }
+
+  result
+}
+
+pub fn in_ascii(picture: Str) -> Text { translated(picture, "─│╭╮╰╯┬┴├┤┼◄►▲▼", "-|..''+++++<>^V") }
+
 // A manual whose one diagram, x, has this text on a straight track.
 pub fn on_track(text: Str, line: Str = "-") -> Text { "x:\n>>{line}{text}{line}><" }
+
+// The rules that are printed for a manual.
+pub fn rules_in(text: Str) -> Text { report.rules(manual.parse(text).diagrams) }
 
 pub data Checked { verdict: Verdict, paragraph: Text }
 

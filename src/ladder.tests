@@ -1,7 +1,7 @@
 // Draws tangles of track at random, and compares the whole program with a model of what was drawn.
 import ./expression { Expression }
 import ./grammar { Rule }
-import ./helpers { check_all }
+import ./helpers { check_all, in_ascii }
 import ./journey { Railway }
 import ./manual
 import ./report
@@ -65,13 +65,7 @@ fn Ladder.draw(self, is_ascii: Bool) -> Text {
     text += "{level}{if rung == 0 { "─><" } else { "" }}\n{below}\n"
   }
 
-  if not is_ascii { return text }
-
-  for index, char in "─│╰╯┬┴├┤┼".char_list() {
-    text = text.replace("{char}", "-|''+++++"[index..index + 1])
-  }
-
-  text
+  if is_ascii { in_ascii(text) } else { text }
 }
 
 // Walks the ladder's description, and not its picture.

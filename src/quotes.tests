@@ -1,10 +1,7 @@
 // Quotes random text on every kind of track, and writes the same text bare in an example.
 import random
 import unicode
-import ./helpers { check_in_x }
-import ./manual
-import ./report
-import ./sketches { pick }
+import ./helpers { check_in_x, pick, rules_in }
 import ./words
 
 // Punctuation, and what would be a placeholder, a box or track if it weren't quoted.
@@ -48,8 +45,7 @@ fn expect_accepted(text: Str, is_ascii: Bool) {
     diagram = track.diagram(text, is_ascii)
     shown = check_in_x(diagram, "{track.around} {text} {track.around}").paragraph
     expect shown.starts_with("\naccepted") and shown.contains("\"{text}\"")
-    expect report.rules(manual.parse(diagram).diagrams)
-      == "x ::= {track.rule.replace("_", spelled)}\n"
+    expect rules_in(diagram) == "x ::= {track.rule.replace("_", spelled)}\n"
   }
 }
 

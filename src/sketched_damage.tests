@@ -1,6 +1,7 @@
 // Damages the track of a sketched manual, and checks that the damage is reported.
 import random
 import ./grid { Heading, Position }
+import ./helpers { pick, rules_in }
 import ./journey { Railway }
 import ./manual { Manual }
 import ./report
@@ -127,7 +128,7 @@ fn faulty_rows(parsed: Manual) -> List<Int> {
     .map(problem => problem.at.row)
 }
 
-fn rules_of(rows: [List<Char>]) -> Text { report.rules(manual.parse(text_of(rows)).diagrams) }
+fn rules_of(rows: [List<Char>]) -> Text { rules_in(text_of(rows)) }
 
 const cells_per_damage = 3
 
@@ -178,7 +179,7 @@ test "an arrow that points the way its track runs changes no rule, wherever it s
   rules = rules_of(rows)
 
   // With few arrows, most tracks have none, and have to take their direction from the others.
-  density = sketches.pick(edit rng, [0.02, 0.05, 0.1, 0.5])
+  density = pick(edit rng, [0.02, 0.05, 0.1, 0.5])
   for at in plain_track(sketch) {
     // Two arrows side by side are an operator, such as `>>`.
     is_by_arrow = neighbors(at)

@@ -3,9 +3,9 @@
 import graph
 import random
 import ./grid { Heading, Position }
-import ./helpers { check_all, example_of_x }
+import ./helpers { check_all, example_of_x, pick }
 import ./manual
-import ./sketches { Depth, Mark, Sketch, pick, text_of, toward }
+import ./sketches { Depth, Mark, Sketch, text_of, toward }
 
 // The head of a path. `boxes` has the last cell of each box that it's in. It waits in front of a
 // phrase until it has all the words, and `matched` counts those that it has so far.

@@ -1,6 +1,7 @@
 // Reads the printed rules back as a person would, and compares them with what was sketched.
 import graph
 import ./grid { Position }
+import ./helpers { rules_in }
 import ./manual
 import ./report
 import ./sketches { Depth, Link, Mark, Sketch, text_of, toward }
@@ -170,12 +171,12 @@ fn name_in(token: Str) -> Text? {
 test "any name can be read back from its rule, and from a rule that has its box" {
   sign = Char(u8(each(0x21..0x7f)))
   name = each("{sign}a", "a{sign}", "a{sign}1", "a\\{sign}")
-  diagrams = manual.parse("{name}:\n>>─┤ {name} ├─><").diagrams
-  own = report.rules(manual.parse("{name}:\n>>─><").diagrams)
+  own = rules_in("{name}:\n>>─><")
   expect own.strip_suffix(" ::= ()\n") is some(token) and name_in(token) == name
 
   // The other signs can't stand in a box.
   if sign is not '"' | '<' | '>' | '[' | '|' {
-    expect report.rules(diagrams).words().map(token => name_in(token)) == [name, "::=", name]
+    boxed = rules_in("{name}:\n>>─┤ {name} ├─><")
+    expect boxed.words().map(token => name_in(token)) == [name, "::=", name]
   }
 }

@@ -3,6 +3,7 @@
 // the tests use as a model, so none of this calls the code that reads a drawing.
 import random { Rng }
 import ./grid { Heading, Position }
+import ./helpers { pick }
 
 // There's no diagram named z.
 pub table Mark | spelling: Str | ascii: Str | drawn: Str {
@@ -79,8 +80,6 @@ fn sketch_with(seed: u32, depth: Depth, take blank: Sketch) -> Sketch {
 
   sketch
 }
-
-pub fn pick<T: Copy>(edit rng: Rng, items: [T]) -> T { items[rng.below(items.size)] }
 
 fn random_part(edit rng: Rng, diagram: Str, depth: Int, is_ascii: Bool) -> Part {
   if depth == 0 { return random_leaf(edit rng, diagram) }

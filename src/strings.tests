@@ -1,7 +1,6 @@
 // Tries strings in single quotes on random examples, and compares their words with a slow model's.
 import random
-import ./helpers { check_in_x, on_track }
-import ./sketches { pick }
+import ./helpers { check_in_x, on_track, pick }
 import ./words { Word }
 
 const scraps: List<Str> = [

@@ -1,6 +1,6 @@
 // Writes tables into a manual, and checks that it reads as it did without them.
 import ./checking { Verdict }
-import ./helpers { verdicts_in }
+import ./helpers { rules_in, verdicts_in }
 import ./manual
 import ./report
 
@@ -120,6 +120,5 @@ test "a damaged drawing that's nearly a table is still reported" {
 
 test "a name that begins with a bar is still a name outside a table" {
   above = each("", "|---|\n", "| a |\n| b |\n", "| a |\n|---|\n")
-  parsed = manual.parse("{above}|x:\n>>-A-><")
-  expect report.rules(parsed.diagrams) == "\\|x ::= \"A\"\n"
+  expect rules_in("{above}|x:\n>>-A-><") == "\\|x ::= \"A\"\n"
 }

@@ -4,7 +4,7 @@ import ./manual { Manual }
 import ./report
 
 // A drawing of one word, which is in ASCII until it's written into a manual.
-data Sketch { start: Str, word: Str, end: Str, shape: Shape }
+data OneWord { start: Str, word: Str, end: Str, shape: Shape }
 type Shape = straight | branch_below | loop_above
 
 type Slip =
@@ -16,7 +16,7 @@ type Slip =
   | colon_for_end
   | colon_after_end
 
-fn Sketch.lines(self, slip: Slip? = none) -> List<Text> {
+fn OneWord.lines(self, slip: Slip? = none) -> List<Text> {
   track = if @shape is :straight { "--{@word}--" } else { "--+-{@word}-+--" }
   line = match slip {
     none => "{@start}{track}{@end}"
@@ -81,7 +81,7 @@ fn Filler.lines(self, is_ascii: Bool) -> List<Text> {
     :stray(:name) => ["Continued:"]
     :stray(:table) => ["| a | b |", "|---|---|"]
     :stray(:middle(shape, slip)) =>
-      in_style(Sketch { start: ">", word: "M", end: ">", shape }.lines(slip), is_ascii)
+      in_style(OneWord { start: ">", word: "M", end: ">", shape }.lines(slip), is_ascii)
   }
 }
 
@@ -122,11 +122,11 @@ test "a short diagram with a slip is reported on its drawing, and keeps its exam
   for lead_in in lead_ins {
     for shape in Shape.all {
       above = opening + lead_in
-      sketch = Sketch { start, word: "A", end, shape }
-      expect parse(above + in_style(sketch.lines(), is_ascii) + closing).problems.is_empty()
+      drawing = OneWord { start, word: "A", end, shape }
+      expect parse(above + in_style(drawing.lines(), is_ascii) + closing).problems.is_empty()
 
       for slip in Slip.all {
-        drawn = in_style(sketch.lines(slip), is_ascii)
+        drawn = in_style(drawing.lines(slip), is_ascii)
         parsed = parse(above + drawn + closing)
         expect parsed.problems is [only] and above.size <= only.at.row < above.size + drawn.size
         expect_only_x_is_broken(parsed)
@@ -143,8 +143,8 @@ test "a slip in any drawing of a long diagram is reported, and nothing is read f
     for slip in Slip.all {
       var lines = copy opening
       for index in 0..3 {
-        sketch = Sketch { start: ends[index], word: "A", end: ends[index + 1], shape }
-        lines += in_style(sketch.lines(if index == damaged { slip } else { none }), is_ascii)
+        drawing = OneWord { start: ends[index], word: "A", end: ends[index + 1], shape }
+        lines += in_style(drawing.lines(if index == damaged { slip } else { none }), is_ascii)
         lines.push("")
       }
 
@@ -164,7 +164,10 @@ test "a diagram with no name of its own is reported once, however many drawings 
   for index in 0..=joins {
     start = if index == 0 { ">>" } else { ">" }
     end = if index == joins { "><" } else { ">" }
-    lines += in_style(Sketch { start, word: "A", end, shape: :loop_above }.lines() + [""], is_ascii)
+    lines += in_style(
+      OneWord { start, word: "A", end, shape: :loop_above }.lines() + [""],
+      is_ascii,
+    )
   }
 
   parsed = parse(lines + closing)

@@ -85,7 +85,8 @@ check("a stop inside many boxes", [*chain, ">>-a--b-><"], "a c", "rejected")
 check("a stop after many boxes", [*chain, ">>-a-><"], "a c", "rejected")
 check("a stop in long quoted text", ['>>-"' + "a," * 50_000 + '"-><'], "a," * 49_999, "rejected")
 
-any_words = [*nested_loops(1, "─"), ""]
+# This diagram takes the word a, once or more, and no other.
+loop_of_a = [*nested_loops(1, "─"), ""]
 for name, block, commands in [
     ("a long block", ["Examples:", *["  a;"] * 100_000], 100_000),
     ("many indented blocks", ["Example:\n  a"] * 50_000, 50_000),
@@ -96,12 +97,12 @@ for name, block, commands in [
     ("many headings with no block", ["## Examples", "Examples:"] * 100_000, 0),
     ("nested headings", [*[" " * n + "Examples:" for n in range(2000)], *[""] * 500_000], 0),
 ]:
-    check(name, [*any_words, *block], "a", commands=commands)
+    check(name, [*loop_of_a, *block], "a", commands=commands)
 
 long_command = ["Examples:", *["  a"] * 200_000, "  b;"]
-check("a stop in a long command", [*any_words, *long_command], "b", "rejected", commands=1)
+check("a stop in a long command", [*loop_of_a, *long_command], "b", "rejected", commands=1)
 
-check("many colons", [*any_words, "## Examples of " + "a:" * 500_000 + "a"], "a")
+check("many colons", [*loop_of_a, "## Examples of " + "a:" * 500_000 + "a"], "a")
 check("a long string", [">>-<a>-><"], "'" + "a, ''b " * 500_000 + "'")
 check("many strings", [">>─┬─<a>─┬─><", "   ╰──<──╯"], "'a, b' " * 200_000)
 check("a long unclosed string", [">>-<a>-><"], "'" + "a, " * 500_000, "not checked")
@@ -111,4 +112,4 @@ check("many bare quotes", [">>─┬─\"'\"─┬─><", "   ╰──<──�
 check("long unclosed quoted text", [">>-\"'" + "a," * 50_000 + '"-><'], "'" + "a," * 50_000)
 many_texts = ["other:", ">>" + "".join(f"-\"'{n}\"" for n in range(20_000)) + "-><", ""]
 block = ["Examples of x:", *["  'b c'"] * 50_000]
-check("many unclosed texts", [*any_words, *many_texts, *block], "b", "rejected", commands=50_000)
+check("many unclosed texts", [*loop_of_a, *many_texts, *block], "b", "rejected", commands=50_000)

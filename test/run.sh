@@ -33,3 +33,13 @@ expect_text err 'no such file or folder'
 
 expect_exit 0 "$PROGRAM" --help
 expect_text out usage
+
+# README.md begins with a manual and its output, each in a fenced block of text.
+readme_block() {
+  awk -v wanted="$1" '/^```/ { inside = $0 == "```text" && ++count == wanted; next } inside' \
+    "$samples/../README.md"
+}
+
+expect_exit 1 "$PROGRAM" "$samples/copy.txt"
+readme_block 1 | diff - "$samples/copy.txt"
+readme_block 2 | diff - out

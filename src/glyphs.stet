@@ -62,13 +62,15 @@ pub fn glyph_at(grid: Grid, style: Style, at: Position) -> Glyph? {
 }
 
 fn upright_arrow(grid: Grid, at: Position) -> Heading? {
-  sides = [grid.beside(at, :west), grid.beside(at, :east)]
-  stands_alone = sides.all(char => char is ' ' | '|' | '│')
   match grid.char(at) {
-    'v' | 'V' if stands_alone and may_reach(grid.beside(at, :north), :south) => :south
-    '^' if stands_alone and may_reach(grid.beside(at, :south), :north) => :north
+    'v' | 'V' if stands_alone(grid, at) and may_reach(grid.beside(at, :north), :south) => :south
+    '^' if stands_alone(grid, at) and may_reach(grid.beside(at, :south), :north) => :north
     else => none
   }
+}
+
+fn stands_alone(grid: Grid, at: Position) -> Bool {
+  [grid.beside(at, :west), grid.beside(at, :east)].all(char => char is ' ' | '|' | '│')
 }
 
 // Whether the character can have an arm on this side, which is north or south.

@@ -16,6 +16,8 @@ pub data Label {
 
 // The label that begins at this cell.
 pub fn label_at(grid: Grid, style: Style, at: Position) -> Label? {
+  if grid.char(at) == ' ' { return none }
+
   enclosed_label(grid, style, at) else bare_word(grid, style, at)
 }
 
